@@ -1,0 +1,202 @@
+// Follows a voyage's bills of lading through their splits and merges.
+//
+// Manifests and amendments take effect in the order that they arrived. A bill is *open* until it's
+// split or merged away, and *replaced* from then on. Those still open at the end are the final
+// bills.
+import graph
+
+pub type Packages = Int where 0 <= it <= 999_999_999
+
+// One line of a manifest. It moves from bill to bill whole, and `original` is the bill that
+// declared it.
+pub data Cargo { container: Text, packages: Packages, original: Text }
+
+pub data Part { bill: Text, containers: List<Text> }
+pub data Split { bill: Text, into: List<Part> }
+pub data Merge { bills: List<Text>, into: Text }
+pub type Step = split(Split) | merge(Merge)
+
+// Why a manifest or an amendment can't be followed. Each case names the bill or the container.
+pub type Refusal =
+  | bill_exists(Text)
+  | container_repeated(Text)
+  | unknown_bill(Text)
+  | bill_replaced(Text)
+  | amendment_loops(Text)
+  | container_left_out(Text)
+  | container_not_on_bill(Text)
+
+// `turn` is how many bills were replaced before this one.
+data Replacement { turn: Int, successors: List<Text> }
+
+pub type Bills {
+  pub readonly open: Map<Text, List<Cargo>> = Map(),
+  replaced: Map<Text, Replacement> = Map(),
+  manifested: Set<Text> = Set(),
+}
+  // Each manifested container is on exactly one open bill.
+  claim every container: Text {
+    total(@open, :copies_of(container)) == if @manifested.has(container) { 1 } else { 0 }
+  }
+  // A bill that has been replaced holds no cargo.
+  claim every bill, _ in @replaced { not @open.has(bill) }
+  // No chain of amendments loops, since each link leads to a bill that was replaced later, or not
+  // at all.
+  claim every _, replacement in @replaced { replacement.turn < @replaced.size }
+  claim every _, replacement in @replaced {
+    every next in replacement.successors {
+      if @replaced.get(next) is some(later) { later.turn > replacement.turn }
+    }
+  }
+
+// The amounts that amendments conserve: an original bill's containers, its packages, and the
+// number of times that a container is listed.
+pub type Measure = containers_of(Text) | packages_of(Text) | copies_of(Text)
+
+pub spec fn weight(cargo: Cargo, measure: Measure) -> Int {
+  match measure {
+    :containers_of(bill) => if cargo.original == bill { 1 } else { 0 }
+    :packages_of(bill) => if cargo.original == bill { cargo.packages } else { 0 }
+    :copies_of(container) => if cargo.container == container { 1 } else { 0 }
+  }
+}
+
+pub spec fn amount(load: [Cargo], measure: Measure) -> Int {
+  load.sum(cargo => weight(cargo, measure))
+}
+
+pub spec fn total(open: Map<Text, List<Cargo>>, measure: Measure) -> Int {
+  open.values().sum(load => amount(load, measure))
+}
+
+pub fn Bills.new() -> Bills {
+  claim every measure: Measure { total(result.open, measure) == 0 }
+
+  Bills {}
+}
+
+// Opens a manifest's bills. They all have to be new, so that what a bill declared never changes.
+pub fn Bills.declare(edit self, manifest: [Cargo]) {
+  claim if succeeds {
+    every measure: Measure {
+      total(@open, measure) == total(old @open, measure) + amount(manifest, measure)
+    }
+  }
+
+  known = manifest.first_where(cargo => @open.has(cargo.original) or @replaced.has(cargo.original))
+  if known is some(cargo) { fail Refusal.bill_exists(cargo.original) }
+  for cargo in manifest { @add(cargo) }
+}
+
+fn Bills.add(edit self, cargo: Cargo) {
+  proved require not @replaced.has(cargo.original)
+  claim identical(@replaced, old @replaced)
+  claim if succeeds {
+    every measure: Measure {
+      total(@open, measure) == total(old @open, measure) + weight(cargo, measure)
+    }
+  }
+
+  if @manifested.has(cargo.container) { fail Refusal.container_repeated(cargo.container) }
+  @manifested.add(cargo.container)
+  load_onto(edit @open, cargo.original, [cargo])
+}
+
+// Takes an amendment's steps in order. If one is refused, those before it stay done.
+pub fn Bills.amend(edit self, steps: [Step]) {
+  claim every measure: Measure { total(@open, measure) == total(old @open, measure) }
+
+  for step in steps {
+    match step {
+      :split(split) => @split(split)
+      :merge(merge) => for bill in merge.bills { @merge(bill, merge.into) }
+    }
+  }
+}
+
+fn Bills.merge(edit self, bill: Str, into: Str) {
+  claim every measure: Measure { total(@open, measure) == total(old @open, measure) }
+
+  @check_replacement(bill, [into])
+  load = @open.swap_remove(bill) else panic("the bill was found to be open")
+  load_onto(edit @open, into, load)
+  @replaced[bill] = Replacement { turn: @replaced.size, successors: [into] }
+}
+
+fn Bills.split(edit self, split: Split) {
+  claim every measure: Measure { total(@open, measure) == total(old @open, measure) }
+
+  successors = split.into.map(part => part.bill)
+  @check_replacement(split.bill, successors)
+  part_of = assign_parts(@open[split.bill], split.into)
+  load = @open.swap_remove(split.bill) else panic("the bill was found to be open")
+  for at, cargo in load {
+    invariant every measure: Measure {
+      total(@open, measure) + amount(load[at..], measure) == total(old @open, measure)
+    }
+
+    invariant every other: Text {
+      if @open.has(other) { other != split.bill and not @replaced.has(other) }
+    }
+
+    load_onto(edit @open, successors[part_of[cargo.container]], [cargo])
+  }
+
+  @replaced[split.bill] = Replacement { turn: @replaced.size, successors }
+}
+
+// Fails unless `bill` may be replaced by `successors`.
+fn Bills.check_replacement(self, bill: Str, successors: [Text]) {
+  claim succeeds
+    == (@open.has(bill) and every next in successors { next != bill and not @replaced.has(next) })
+
+  if @replaced.has(bill) { fail Refusal.bill_replaced(bill) }
+  if not @open.has(bill) { fail Refusal.unknown_bill(bill) }
+  for next in successors {
+    if next == bill or @replaced.has(next) {
+      fail if @leads_to(next, bill) {
+        Refusal.amendment_loops(next)
+      } else {
+        Refusal.bill_replaced(next)
+      }
+    }
+  }
+}
+
+fn Bills.leads_to(self, from: Text, to: Str) -> Bool {
+  graph.reachable([from], bill => @replaced.get(bill)?.successors else []).has(to)
+}
+
+// Returns each container's position in `parts`. Fails unless they name each of the load's
+// containers once, and no others.
+fn assign_parts(load: [Cargo], parts: [Part]) -> Map<Text, Int> {
+  on_bill = Set.of(load.map(cargo => cargo.container))
+  var part_of = Map<Text, Int>()
+  for position, part in parts {
+    for container in part.containers {
+      if not on_bill.has(container) { fail Refusal.container_not_on_bill(container) }
+      if part_of.has(container) { fail Refusal.container_repeated(container) }
+      part_of[container] = position
+    }
+  }
+
+  for cargo in load {
+    if not part_of.has(cargo.container) { fail Refusal.container_left_out(cargo.container) }
+  }
+
+  part_of
+}
+
+// Adds cargo to a bill, which it opens if need be.
+fn load_onto(edit open: Map<Text, List<Cargo>>, bill: Str, take added: List<Cargo>) {
+  claim every measure: Measure {
+    total(open, measure) == total(old open, measure) + amount(old added, measure)
+  }
+
+  claim every other: Text { open.has(other) == (other == bill or (old open).has(other)) }
+
+  // Moving the shorter list keeps a long chain of merges from taking quadratic time.
+  edit load = open.get_or_insert(bill, [])
+  if load.size < added.size { swap(edit load, edit added) }
+  load.append(added)
+}
