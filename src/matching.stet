@@ -1,0 +1,110 @@
+// Matches tallied containers to a voyage's final bills.
+import ./bills { Bills, Cargo, Packages }
+
+// One line of a tally sheet.
+pub data Tallied { container: Text, packages: Packages }
+
+// Where the manifests put a container: its final bill, and the bill that declared it.
+pub data Listing { bill: Text, original: Text, packages: Packages }
+
+// What's known of one container. `packages_tallied` adds up all of its tally lines.
+pub data Finding { listing: Listing? = none, times_tallied: Int = 0, packages_tallied: Int = 0 }
+
+// By container.
+pub type Findings = Map<Text, Finding>
+
+pub type Outcome = matched | short | over | unmanifested | packages_missing
+
+pub fn Finding.outcome(self) -> Outcome {
+  claim (result is :unmanifested) == (@listing is none)
+  claim (result is :short) == (@listing is not none and @times_tallied == 0)
+  claim (result is :over)
+    == (@listing is some(listing)
+      and @times_tallied != 0
+      and (@times_tallied > 1 or @packages_tallied > listing.packages))
+
+  // No difference in the counts goes unreported.
+  claim if result is :matched {
+    @listing is some(listing) and listing.packages == @packages_tallied
+  }
+
+  listing = @listing else return :unmanifested
+  if @times_tallied == 0 { return :short }
+  if @times_tallied > 1 or @packages_tallied > listing.packages { return :over }
+  if @packages_tallied < listing.packages { :packages_missing } else { :matched }
+}
+
+// Whether the listing names a final bill that has this container, as it was declared.
+pub spec fn is_true_listing(final: Bills, container: Text, listing: Listing) -> Bool {
+  final.open.get(listing.bill) is some(load)
+    and load.has(Cargo { container, packages: listing.packages, original: listing.original })
+}
+
+spec fn is_listed(findings: Findings, container: Text) -> Bool {
+  findings.get(container) is some(finding) and finding.listing is not none
+}
+
+// `tallies` has the lines of all of the voyage's tally sheets.
+pub fn reconcile(final: Bills, tallies: [Tallied]) -> Findings {
+  // Every tallied container is reported, and every manifested one is reported with its bill.
+  claim every line in tallies { result.has(line.container) }
+  claim every _, load in final.open {
+    every cargo in load { is_listed(result, cargo.container) }
+  }
+
+  claim every container, finding in result {
+    if finding.listing is some(listing) {
+      is_true_listing(final, container, listing)
+    } else {
+      finding.times_tallied > 0
+    }
+  }
+
+  claim every container, finding in result {
+    finding.times_tallied == tallies.count(line => line.container == container)
+      and finding.packages_tallied
+        == tallies.sum(line => if line.container == container { Int(line.packages) } else { 0 })
+  }
+
+  // Nobody is told that a container is short when a clerk saw it land, or it was never aboard.
+  claim every container, finding in result {
+    if finding.outcome() is :short {
+      (every line in tallies { line.container != container })
+        and finding.listing is some(listing)
+        and is_true_listing(final, container, listing)
+    }
+  }
+
+  var findings = list_cargo(final)
+  for line in tallies {
+    edit finding = findings.get_or_insert(line.container, Finding {})
+    finding.times_tallied += 1
+    finding.packages_tallied += line.packages
+  }
+
+  findings
+}
+
+// Returns a finding for each manifested container, with nothing tallied yet.
+fn list_cargo(final: Bills) -> Findings {
+  claim every _, load in final.open {
+    every cargo in load { result.has(cargo.container) }
+  }
+
+  claim every container, finding in result {
+    finding.times_tallied == 0
+      and finding.packages_tallied == 0
+      and finding.listing is some(listing)
+      and is_true_listing(final, container, listing)
+  }
+
+  var findings = Findings()
+  for bill, load in final.open {
+    for cargo in load {
+      listing = Listing { bill, original: cargo.original, packages: cargo.packages }
+      findings[cargo.container] = Finding { listing }
+    }
+  }
+
+  findings
+}
