@@ -24,3 +24,7 @@ pub fn agent(name: Str, line: Str) -> TestClient {
   expect post_agent(staff(), name, line).status() == 201
   logged_in(name)
 }
+
+pub fn post_key(terminal: Str) -> Reply {
+  staff().post("/terminals/{terminal}/keys", `{"label":"gate","password":"port password"}`)
+}

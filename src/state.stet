@@ -15,7 +15,8 @@ pub const staff_role = 1
 pub data Agent { name: Text, line: Code }
 
 pub type State {
-  pub agents: store.Table<Text, Agent> = store.Table(),  // by member id
+  pub agents: store.Table<Text, Agent> = store.Table(),      // by member id
+  pub terminals: store.Table<Text, Moment> = store.Table(),  // when each got its first key
 }
 
 pub State is store.Tables
@@ -27,12 +28,16 @@ pub State is saved_state.Stored {
 
   fn rules(before: State, after: State, edit tx: Tx) {
     // A new table won't compile until it's listed here.
-    State { agents } = after
+    State { agents, terminals } = after
 
     by_staff = tx.role >= staff_role
     tx.guard_rule(
       "only staff change agents",
       agents.all_changes(before.agents, (_, _, _) => by_staff),
+    )
+    tx.guard_rule(
+      "only staff change terminals",
+      terminals.all_changes(before.terminals, (_, _, _) => by_staff),
     )
   }
 }
