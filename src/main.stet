@@ -12,10 +12,12 @@ import server/saved_state
 import ./accounts
 import ./state { database, staff_role }
 import ./terminals
+import ./voyages
 
 fn add_routes(edit router: http.Router<Text>) {
   accounts.add_routes(edit router)
   terminals.add_routes(edit router)
+  voyages.add_routes(edit router)
   router.health("/healthz", () => true)
 }
 

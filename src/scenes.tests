@@ -28,3 +28,13 @@ pub fn agent(name: Str, line: Str) -> TestClient {
 pub fn post_key(terminal: Str) -> Reply {
   staff().post("/terminals/{terminal}/keys", `{"label":"gate","password":"port password"}`)
 }
+
+// Returns a terminal's system, with a new key.
+pub fn terminal(code: Str) -> TestClient {
+  as_user(code).with_header("authorization", "Bearer {post_key(code).text_at("key")}")
+}
+
+pub fn post_voyage(by: TestClient, number: Str, terminal_code: Str) -> Reply {
+  voyage = json.object().put("vessel", "Emma").put("number", number).put("terminal", terminal_code)
+  by.post("/voyages", voyage.finish())
+}

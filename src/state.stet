@@ -1,4 +1,5 @@
 // The stored data, and the rules that every change to it has to pass.
+import unicode
 import server/saved_state { Tx }
 import server/store
 
@@ -14,21 +15,57 @@ pub const staff_role = 1
 
 pub data Agent { name: Text, line: Code }
 
+pub type Title = Text where it.size <= 100 and not it.is_blank(), "must have 1 to 100 bytes"
+
+// One vessel's call at one terminal.
+pub data Voyage { line: Code, terminal: Code, vessel: Title, number: Title }
+
+pub data VoyageIndexes {
+  line: store.Index<Text>,
+  terminal: store.Index<Text>,
+  call: store.Index<(Text, Text, Text, Text)>,
+}
+
+pub VoyageIndexes is store.Indexes<Text, Voyage> {
+  fn add_keys(edit self, _id: Text, voyage: Voyage) {
+    @line.add(voyage.line)
+    @terminal.add(voyage.terminal)
+
+    // If a call were opened twice, each copy would report the other's tallies as short.
+    @call.add_unique(
+      (
+        voyage.line,
+        voyage.terminal,
+        unicode.name_key(voyage.vessel),
+        unicode.name_key(voyage.number),
+      )
+    )
+  }
+}
+
 pub type State {
   pub agents: store.Table<Text, Agent> = store.Table(),      // by member id
   pub terminals: store.Table<Text, Moment> = store.Table(),  // when each got its first key
+  pub voyages: store.Table<Text, Voyage, store.InMemory, VoyageIndexes> = store.Table(),
 }
 
 pub State is store.Tables
 
 pub const database = saved_state.Database<State>.new()
 
+pub fn State.remove_voyage(edit self, id: Str) {
+  State { agents: _, terminals: _, voyages: _ } = self  // A new table has to be listed here.
+  @voyages.remove(id)
+}
+
+const max_voyages_per_line = 100_000
+
 pub State is saved_state.Stored {
   keeps_members = true
 
   fn rules(before: State, after: State, edit tx: Tx) {
     // A new table won't compile until it's listed here.
-    State { agents, terminals } = after
+    State { agents, terminals, voyages } = after
 
     by_staff = tx.role >= staff_role
     tx.guard_rule(
@@ -38,6 +75,24 @@ pub State is saved_state.Stored {
     tx.guard_rule(
       "only staff change terminals",
       terminals.all_changes(before.terminals, (_, _, _) => by_staff),
+    )
+
+    own_line = voyages.all_new_values(
+      before.voyages,
+      voyage => voyage.line,
+      line => agents.get(tx.user_id)?.line == line,
+    )
+    tx.guard_rule("a voyage belongs to the line whose agent opened it", own_line)
+
+    within_quota = voyages.all_new_values(
+      before.voyages,
+      voyage => voyage.line,
+      line => voyages.count_by(it => it.line, line) <= max_voyages_per_line,
+    )
+    tx.guard_rule(
+      "a line's voyages are limited",
+      within_quota,
+      message: "Your line has too many voyages. Ask the port's staff to delete old ones.",
     )
   }
 }

@@ -1,0 +1,65 @@
+// Who may do what with a voyage. Handlers reach a voyage through this module, and don't test the
+// caller themselves.
+import error
+import server/api_keys
+import server/http { SignedIn }
+import server/members { Members }
+import server/store
+import ./state { Code, database, staff_role, State, Voyage }
+
+// Routes take only sessions, unless they have these options.
+pub const sessions_and_keys = http.Options { caller_kinds: ["_", "team_key"] }
+
+// Whom a caller acts for.
+pub type Party = staff | line(Text) | terminal(Text)
+
+pub fn party_of(state: State, all: Members, caller: SignedIn<Text>) -> Party {
+  if api_keys.team_of(all, caller) is some(terminal) { return :terminal(terminal) }
+  if state.agents.get(caller.id) is some(agent) { return :line(agent.line) }
+  if caller.role < staff_role { fail error.forbidden(code: "not_allowed") }
+  :staff
+}
+
+// The same, outside a change.
+pub fn party_now(caller: SignedIn<Text>) -> Party {
+  party_of(database.state(), database.members(), caller)
+}
+
+// Returns the shipping line that the caller opens voyages for.
+pub fn line_of(state: State, caller: SignedIn<Text>) -> Code {
+  agent = state.agents.get(caller.id) else fail error.forbidden(code: "not_allowed")
+  agent.line
+}
+
+fn Party.is_involved_in(self, voyage: Voyage) -> Bool {
+  match self {
+    :staff => true
+    :line(line) => voyage.line == line
+    :terminal(terminal) => voyage.terminal == terminal
+  }
+}
+
+// Someone else's voyage gets 404, as if it didn't exist.
+pub fn voyage(state: State, party: Party, id: Str) -> Voyage {
+  claim if succeeds and party is :line(line) { result.line == line }
+  claim if succeeds and party is :terminal(terminal) { result.terminal == terminal }
+
+  found = error.found(state.voyages.get(id))
+  if not party.is_involved_in(found) { fail error.not_found() }
+  found
+}
+
+// Returns a page of the party's voyages with their ids, newest first.
+pub fn voyages(state: State, party: Party, from: Str, limit: Int) -> store.Page<(Text, Voyage)> {
+  match party {
+    :staff => state.voyages.all().reversed().page(from, limit, (id, found) => (id, found))
+    :line(line) => state.voyages
+      .all_with_key(it => it.line, line)
+      .reversed()
+      .page(from, limit, (id, found) => (id, found))
+    :terminal(terminal) => state.voyages
+      .all_with_key(it => it.terminal, terminal)
+      .reversed()
+      .page(from, limit, (id, found) => (id, found))
+  }
+}

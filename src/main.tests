@@ -1,0 +1,39 @@
+// Tests that find every route by themselves, including those added later. If one of them can't make
+// a route work, have `set_up_customer` send it a request that does.
+import json
+import server/access_test { Customer }
+import server/request_search
+import server/scenarios
+import ./scenes { logged_in, post_agent, post_voyage, staff, terminal, with_server }
+
+with scenarios
+
+// A customer is a shipping line, with a terminal that only it calls at.
+fn set_up_customer(name: Str) -> Customer {
+  (port, code) = (staff(), name.upper_ascii())
+  _ = post_agent(port, name, code)
+  spare_id = post_agent(port, "{name}2", code).text_at("id")
+  agent = logged_in(name)
+  gate = terminal(code)
+  _ = post_voyage(agent, name, code)
+  change = json.object().put("password", "{name}2 password").put("new_password", "{name}2 password")
+  _ = logged_in("{name}2").post("/password", change.finish())
+
+  Customer {
+    people: [agent, gate],
+    staff: [port],
+    staff_only: ["/agents/*", "/terminals/*", "DELETE /voyages/:id"],
+    leavers: [(logged_in("{name}2"), port.new_request("DELETE", "/agents/{spare_id}", ""))],
+  }
+}
+
+test "each route keeps shipping lines apart" {
+  set_time_limit(5m)
+
+  // Any line may call at any terminal.
+  access_test.run(with_server, set_up_customer, [:shared_input("POST /voyages", "terminal")])
+}
+
+test "no sequence of requests breaks a rule" (seed: request_search.Seed) {
+  request_search.run(with_server, seed, set_up_customer)
+}

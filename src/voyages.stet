@@ -1,0 +1,71 @@
+// Opening, listing and deleting voyages.
+import error
+import json { Json }
+import server/http { Created, Reply, Request, Response, SignedIn, Staff }
+import server/verbs { Verbs }
+import ./access
+import ./paging { Page, Wanted }
+import ./state { Code, database, Title, Voyage }
+
+pub fn add_routes(edit router: http.Router<Text>) {
+  router.write("POST /voyages", open_voyage)
+  router.write("DELETE /voyages/:id", delete_voyage)
+  router.with(access.sessions_and_keys, group => {
+    group.read("GET /voyages", list_voyages)
+    group.read("GET /voyages/:id", show_voyage)
+  })
+}
+
+data NewVoyage is Json { vessel: Title, number: Title, terminal: Code }
+
+data VoyageView is Json { id: Text, line: Text, terminal: Text, vessel: Text, number: Text }
+
+fn view_of(id: Str, voyage: Voyage) -> VoyageView {
+  VoyageView {
+    id,
+    line: voyage.line,
+    terminal: voyage.terminal,
+    vessel: voyage.vessel,
+    number: voyage.number,
+  }
+}
+
+fn open_voyage(caller: SignedIn<Text>, request: Request, new: NewVoyage) -> Response {
+  database.write(request, caller, (state, tx) => {
+    line = access.line_of(state, caller)
+    error.check(
+      state.terminals.has(new.terminal),
+      "No terminal has that code.",
+      code: "unknown_terminal",
+    )
+    id = tx.new_id()
+    voyage = Voyage { line, terminal: new.terminal, vessel: new.vessel, number: new.number }
+    if state.voyages.has_conflict(id, voyage) {
+      fail error.conflict("That voyage has been opened already.", code: "voyage_exists")
+    }
+
+    state.voyages.insert(id, voyage)
+    Created(view_of(id, voyage)).respond()
+  })
+}
+
+fn list_voyages(caller: SignedIn<Text>, request: Request, wanted: Wanted) -> Page<VoyageView> {
+  party = access.party_now(caller)
+  database.read(request, state => {
+    page = access.voyages(state, party, wanted.from, wanted.limit)
+    Page { items: page.items.map(((id, voyage)) => view_of(id, voyage)), next: page.next }
+  })
+}
+
+fn show_voyage(caller: SignedIn<Text>, request: Request, id: Str) -> VoyageView {
+  party = access.party_now(caller)
+  database.read(request, state => view_of(id, access.voyage(state, party, id)))
+}
+
+fn delete_voyage(staff: Staff<Text>, request: Request, id: Str) -> Response {
+  database.write(request, staff, (state, _) => {
+    _ = access.voyage(state, :staff, id)
+    state.remove_voyage(id)
+    http.empty(204)
+  })
+}
