@@ -1,0 +1,139 @@
+// Reads the files that are uploaded. Manifests and tally sheets are CSV, and amendments are JSON.
+// A file with any fault is refused whole, with a 400 that says where.
+import csv
+import error
+import json { Json }
+import ./bills { Cargo, Merge, Packages, Part, Split, Step }
+import ./matching { Tallied }
+
+pub type Kind = manifest | amendment | tally
+pub type Contents = manifest(List<Cargo>) | amendment(List<Step>) | tally(List<Tallied>)
+
+const max_columns = 200
+
+pub fn parse(kind: Kind, text: Str) -> Contents {
+  contents: Contents = match kind {
+    :manifest => :manifest(read_rows(text, row => Cargo {
+      original: cell(row, :bill, bill_number),
+      container: cell(row, :container, container_number),
+      packages: cell(row, :packages, package_count),
+    }))
+    :tally => :tally(read_rows(text, row => Tallied {
+      container: cell(row, :container, container_number),
+      packages: cell(row, :packages, package_count),
+    }))
+    :amendment => :amendment(read_amendment(text))
+  }
+
+  check(contents.entries() > 0, "The file lists nothing.")
+  contents
+}
+
+// A measure of size for quotas: a sheet's lines, or the bills and containers that steps name.
+pub fn Contents.entries(self) -> Int {
+  match self {
+    :manifest(lines) => lines.size
+    :tally(lines) => lines.size
+    :amendment(steps) => steps.sum(step => match step {
+      :split(split) => 1 + split.into.sum(part => 1 + part.containers.size)
+      :merge(merge) => 1 + merge.bills.size
+    })
+  }
+}
+
+// Clerks and agents write "msku 123456-5" and "MSKU1234565" for the same box. The check digit isn't
+// tested, since one mistyped number shouldn't hold up a whole hatch's sheet.
+fn container_number(written: Str) -> Text? {
+  number = written.trim().replace(" ", "").replace("-", "").upper_ascii()
+  is_valid = 1 <= number.size <= 20 and number.bytes.all(byte => byte is 'A'..='Z' | '0'..='9')
+  if is_valid { number } else { none }
+}
+
+fn bill_number(written: Str) -> Text? {
+  number = written.trim().upper_ascii()
+  is_valid = number.size <= 35
+    and number.get(0) is some('A'..='Z' | '0'..='9')
+    and number.bytes.all(byte => byte is 'A'..='Z' | '0'..='9' | '-' | '/' | '.' | '_')
+  if is_valid { number } else { none }
+}
+
+fn package_count(written: Str) -> Packages? { Packages.of(try written.trim().to_int()) }
+
+type Column = bill | container | packages
+
+fn read_rows<T: Owned>(text: Str, to_line: fn(csv.Reader) -> T fails error.Error) -> List<T> {
+  var lines = List<T>()
+  {
+    var rows = csv.named_reader(text, ',', max_cells: max_columns)
+    rows.rename_columns(name => name.trim().lower_ascii())
+    while rows.next() {
+      if not rows.row.all(written => written.is_blank()) { lines.push(to_line(rows)) }
+    }
+  } catch csv.ParseError(fault) {
+    fail bad_file("Line {fault.line}: {fault.kind.message()}.")
+  }
+
+  lines
+}
+
+fn cell<T: Owned>(row: csv.Reader, column: Column, read_value: fn(Str) -> T?) -> T {
+  written = row.get(column.name) else fail bad_file("The header has no column named {column}.")
+  read_value(written) else fail bad_file("Line {row.line}: the {column} cell isn't valid.")
+}
+
+data Amendment is Json { steps: List<Step> }
+
+fn read_amendment(text: Str) -> List<Step> {
+  amendment = json.decode_strict<Amendment>(text) catch fault {
+    fail error.with_sentence(
+      bad_file("The amendment isn't valid."),
+      `The amendment isn't valid: {fault}`,
+      [("fault", "{fault}")],
+    )
+  }
+
+  var steps = List<Step>()
+  for index, step in amendment.steps { steps.push(normalized(step, index + 1)) }
+  steps
+}
+
+fn normalized(step: Step, position: Int) -> Step {
+  match step {
+    :merge(merge) => {
+      check(not merge.bills.is_empty(), "Step {position} merges no bills.")
+      :merge(Merge {
+        bills: merge.bills.map(bill => bill_in_step(bill, position)),
+        into: bill_in_step(merge.into, position),
+      })
+    }
+    :split(split) => {
+      check(not split.into.is_empty(), "Step {position} has no parts.")
+      :split(Split {
+        bill: bill_in_step(split.bill, position),
+        into: split.into.map(part => part_in_step(part, position)),
+      })
+    }
+  }
+}
+
+fn part_in_step(part: Part, position: Int) -> Part {
+  check(not part.containers.is_empty(), "Step {position} has a part with no containers.")
+  containers = part.containers.map(written => {
+    container_number(written)
+      else fail bad_file("Step {position}: a container's number isn't valid.")
+  })
+
+  Part { bill: bill_in_step(part.bill, position), containers }
+}
+
+fn bill_in_step(written: Str, position: Int) -> Text {
+  bill_number(written) else fail bad_file("Step {position}: a bill's number isn't valid.")
+}
+
+fn check(is_valid: Bool, take reason: error.Sentence) {
+  if not is_valid { fail bad_file(reason) }
+}
+
+fn bad_file(take reason: error.Sentence) -> error.Error {
+  error.bad_request(reason, code: "bad_file")
+}

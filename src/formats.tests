@@ -1,0 +1,69 @@
+fn fault_in(kind: Kind, text: Str) -> Text {
+  _ = parse(kind, text) catch e {
+    expect e.status == 400 and e.code == "bad_file"
+    return "{e.reason}"
+  }
+
+  "none"
+}
+
+test "a manifest's columns are found by name, and its numbers are normalized" {
+  text =
+    "\u{feff}Packages, Container ,goods,BILL\r\n 12,msku 123456-5,\"tea, black\", mae/1\r\n,,,\r\n"
+  expect parse(:manifest, text)
+    == :manifest([Cargo { container: "MSKU1234565", packages: 12, original: "MAE/1" }])
+}
+
+test "a tally sheet keeps a container that it lists twice" {
+  expect parse(:tally, "container,packages\nc1,0\nC-1,999999999\n") == :tally([
+    Tallied { container: "C1", packages: 0 },
+    Tallied { container: "C1", packages: 999_999_999 },
+  ])
+}
+
+test "a faulty sheet is refused with its line" {
+  packages = each("", "-1", "1.5", "1000000000", "99999999999999999999")
+  expect fault_in(:tally, "container,packages\nC1,1\nC2,{packages}\n")
+    == "Line 3: the packages cell isn't valid."
+  expect fault_in(:tally, "container,packages\n{each("-", "=C1", "Ç1", "C".repeat(21))},1\n")
+    == "Line 2: the container cell isn't valid."
+}
+
+test "a sheet needs its columns, valid CSV and a line" {
+  expect fault_in(:manifest, "container,packages\nC1,1\n") == "The header has no column named bill."
+  expect fault_in(:manifest, "bill,container,packages\n-A,C1,1\n")
+    == "Line 2: the bill cell isn't valid."
+  expect fault_in(:tally, "container,packages\n\"C1,1\n") == "Line 2: a quote isn't closed."
+  expect fault_in(:tally, each("", "container,packages\n")) == "The file lists nothing."
+}
+
+test "an amendment's numbers are normalized as a manifest's are" {
+  split = `{"type":"split","bill":"a","into":[{"bill":"a1","containers":["c 1"]}]}`
+  merge = `{"type":"merge","bills":["a1"," b"],"into":"m"}`
+  contents = parse(:amendment, `{"steps":[` + "{split},{merge}" + "]}")
+  expect contents == :amendment([
+    :split(Split { bill: "A", into: [Part { bill: "A1", containers: ["C1"] }] }),
+    :merge(Merge { bills: ["A1", "B"], into: "M" }),
+  ])
+  expect contents.entries() == 6
+}
+
+fn fault_in_step(step: Str) -> Text { fault_in(:amendment, "\{\"steps\":[{step}]}") }
+
+test "a faulty amendment is refused" {
+  expect fault_in_step("") == "The file lists nothing."
+  expect fault_in_step(`{"type":"swap"}`) == "The amendment isn't valid."
+  expect fault_in_step(`{"type":"merge","bills":[],"into":"M"}`) == "Step 1 merges no bills."
+  expect fault_in_step(`{"type":"merge","bills":["A"],"into":""}`)
+    == "Step 1: a bill's number isn't valid."
+  expect fault_in_step(`{"type":"split","bill":"A","into":[]}`) == "Step 1 has no parts."
+  expect fault_in_step(`{"type":"split","bill":"A","into":[{"bill":"B","containers":[]}]}`)
+    == "Step 1 has a part with no containers."
+  expect fault_in_step(`{"type":"split","bill":"A","into":[{"bill":"B","containers":["?"]}]}`)
+    == "Step 1: a container's number isn't valid."
+}
+
+test "any text is read or refused" (kind: Kind, text: Text) {
+  _ = fault_in(kind, text)
+  _ = fault_in(kind, "bill,container,packages\n{text}")
+}
