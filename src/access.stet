@@ -5,6 +5,7 @@ import server/api_keys
 import server/http { SignedIn }
 import server/members { Members }
 import server/store
+import ./formats { Kind }
 import ./state { Code, database, staff_role, State, Voyage }
 
 // Routes take only sessions, unless they have these options.
@@ -61,5 +62,43 @@ pub fn voyages(state: State, party: Party, from: Str, limit: Int) -> store.Page<
       .all_with_key(it => it.terminal, terminal)
       .reversed()
       .page(from, limit, (id, found) => (id, found))
+  }
+}
+
+// A line can't tally its own cargo, and a terminal can't change what was declared.
+table may_write(party: Party, kind: Kind) -> Bool {
+  :line(_)     | :manifest or :amendment => true
+  :terminal(_) | :tally                  => true
+  _            | _                       => false
+}
+
+pub fn check_may_write(state: State, party: Party, id: Str, kind: Kind) {
+  claim if succeeds {
+    state.voyages.get(id) is some(found)
+      and if kind is :tally {
+        party is :terminal(terminal) and terminal == found.terminal
+      } else {
+        party is :line(line) and line == found.line
+      }
+  }
+
+  _ = voyage(state, party, id)
+  if not may_write(party, kind) { fail error.forbidden(code: "not_allowed") }
+}
+
+// A tally is only an independent count if the clerks haven't seen the manifest.
+pub fn Party.may_read(self, kind: Kind) -> Bool { self is not :terminal(_) or kind is :tally }
+
+pub fn check_may_read(state: State, party: Party, id: Str, kind: Kind) {
+  _ = voyage(state, party, id)
+  if not party.may_read(kind) { fail error.forbidden(code: "not_allowed") }
+}
+
+// Whose quota of disk space the party's uploads count against.
+pub fn Party.quota_owner(self) -> Text {
+  match self {
+    :staff => "staff"
+    :line(line) => "line {line}"
+    :terminal(terminal) => "terminal {terminal}"
   }
 }

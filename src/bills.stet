@@ -4,7 +4,6 @@
 // split or merged away, and *replaced* from then on. Those still open at the end are the final
 // bills.
 import graph
-import json { Json }
 
 pub type Packages = Int where 0 <= it <= 999_999_999
 
@@ -16,7 +15,6 @@ pub data Part { bill: Text, containers: List<Text> }
 pub data Split { bill: Text, into: List<Part> }
 pub data Merge { bills: List<Text>, into: Text }
 pub type Step = split(Split) | merge(Merge)
-pub Step is Json { tag = :member("type") }
 
 // Why a manifest or an amendment can't be followed. Each case names the bill or the container.
 pub type Refusal =

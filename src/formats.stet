@@ -9,7 +9,16 @@ import ./matching { Tallied }
 pub type Kind = manifest | amendment | tally
 pub type Contents = manifest(List<Cargo>) | amendment(List<Step>) | tally(List<Tallied>)
 
+pub Kind is Json
+
+// The most entries that a voyage may have of each kind. The largest vessels carry about 25,000
+// containers.
+pub const max_entries = 100_000
+
 const max_columns = 200
+
+// JSON takes far more memory to read than its own size.
+const max_amendment_bytes = 4 << 20
 
 pub fn parse(kind: Kind, text: Str) -> Contents {
   contents: Contents = match kind {
@@ -68,6 +77,7 @@ fn read_rows<T: Owned>(text: Str, to_line: fn(csv.Reader) -> T fails error.Error
     rows.rename_columns(name => name.trim().lower_ascii())
     while rows.next() {
       if not rows.row.all(written => written.is_blank()) { lines.push(to_line(rows)) }
+      if lines.size > max_entries { fail too_large("A sheet may have {max_entries} lines.") }
     }
   } catch csv.ParseError(fault) {
     fail bad_file("Line {fault.line}: {fault.kind.message()}.")
@@ -81,9 +91,19 @@ fn cell<T: Owned>(row: csv.Reader, column: Column, read_value: fn(Str) -> T?) ->
   read_value(written) else fail bad_file("Line {row.line}: the {column} cell isn't valid.")
 }
 
-data Amendment is Json { steps: List<Step> }
+// An amendment as it's written, before its numbers are checked.
+data Amendment is Json { steps: List<WrittenStep> }
+data WrittenPart { bill: Text, containers: List<Text> }
+data WrittenSplit { bill: Text, into: List<WrittenPart> }
+data WrittenMerge { bills: List<Text>, into: Text }
+type WrittenStep = split(WrittenSplit) | merge(WrittenMerge)
+WrittenStep is Json { tag = :member("type") }
 
 fn read_amendment(text: Str) -> List<Step> {
+  if text.size > max_amendment_bytes {
+    fail too_large("An amendment may have {max_amendment_bytes} bytes.")
+  }
+
   amendment = json.decode_strict<Amendment>(text) catch fault {
     fail error.with_sentence(
       bad_file("The amendment isn't valid."),
@@ -97,7 +117,7 @@ fn read_amendment(text: Str) -> List<Step> {
   steps
 }
 
-fn normalized(step: Step, position: Int) -> Step {
+fn normalized(step: WrittenStep, position: Int) -> Step {
   match step {
     :merge(merge) => {
       check(not merge.bills.is_empty(), "Step {position} merges no bills.")
@@ -116,7 +136,7 @@ fn normalized(step: Step, position: Int) -> Step {
   }
 }
 
-fn part_in_step(part: Part, position: Int) -> Part {
+fn part_in_step(part: WrittenPart, position: Int) -> Part {
   check(not part.containers.is_empty(), "Step {position} has a part with no containers.")
   containers = part.containers.map(written => {
     container_number(written)
@@ -136,4 +156,8 @@ fn check(is_valid: Bool, take reason: error.Sentence) {
 
 fn bad_file(take reason: error.Sentence) -> error.Error {
   error.bad_request(reason, code: "bad_file")
+}
+
+fn too_large(take reason: error.Sentence) -> error.Error {
+  error.new(413, reason, code: "too_large")
 }

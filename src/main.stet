@@ -2,6 +2,8 @@
 // lists the rules that must always hold, and README.md says what checks each of them.
 
 import cores
+import error
+import json
 import settings
 import system
 import server/auth
@@ -10,6 +12,7 @@ import server/http
 import server/members
 import server/saved_state
 import ./accounts
+import ./documents
 import ./state { database, staff_role }
 import ./terminals
 import ./voyages
@@ -18,11 +21,23 @@ fn add_routes(edit router: http.Router<Text>) {
   accounts.add_routes(edit router)
   terminals.add_routes(edit router)
   voyages.add_routes(edit router)
+  documents.add_routes(edit router)
   router.health("/healthz", () => true)
 }
 
 fn sign_in(request: http.SignInRequest) -> auth.SignIn<Text> {
   members.identify_caller(request, database.members())
+}
+
+// A sentence may quote the caller's own bill or container, so it's sent to them but isn't logged.
+fn error_response(request: http.Request, failure: error.Error) -> http.Response {
+  (sentence, values) = failure.sentence() else return http.coded_errors(request, failure)
+  var message = copy sentence
+  for (name, value) in values { message = message.replace("\{{name}}", value) }
+  http.json(
+    failure.status,
+    json.object().put("error", failure.code).put("message", message).finish(),
+  )
 }
 
 pub fn main() {
@@ -41,7 +56,7 @@ pub fn main() {
         port,
         http_config,
         sign_in,
-        http.coded_errors,
+        error_response,
         add_routes,
         store: database.upkeep(),
       )

@@ -4,7 +4,7 @@ import json
 import server/access_test { Customer }
 import server/request_search
 import server/scenarios
-import ./scenes { logged_in, post_agent, post_voyage, staff, terminal, with_server }
+import ./scenes { Call, logged_in, merge, post_agent, post_voyage, staff, terminal, with_server }
 
 with scenarios
 
@@ -15,7 +15,10 @@ fn set_up_customer(name: Str) -> Customer {
   spare_id = post_agent(port, "{name}2", code).text_at("id")
   agent = logged_in(name)
   gate = terminal(code)
-  _ = post_voyage(agent, name, code)
+  call = Call { agent, gate, path: "/voyages/{post_voyage(agent, name, code).text_at("id")}" }
+  _ = call.upload("manifest/{name}", "bill,container,packages\n{code},{code}1,1\nB,{code}2,2\n")
+  _ = call.upload("amendment/{name}", merge("B", code))
+  _ = call.upload("tally/{name}", "container,packages\n{code}1,1\n")
   change = json.object().put("password", "{name}2 password").put("new_password", "{name}2 password")
   _ = logged_in("{name}2").post("/password", change.finish())
 

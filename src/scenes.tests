@@ -38,3 +38,27 @@ pub fn post_voyage(by: TestClient, number: Str, terminal_code: Str) -> Reply {
   voyage = json.object().put("vessel", "Emma").put("number", number).put("terminal", terminal_code)
   by.post("/voyages", voyage.finish())
 }
+
+// A voyage of the line MAEU at the terminal T1, with a client for each of them.
+pub data Call { agent: TestClient, gate: TestClient, path: Text }
+
+pub fn open_call() -> Call {
+  (ann, gate) = (agent("ann", "MAEU"), terminal("T1"))
+  Call { agent: ann, gate, path: "/voyages/{post_voyage(ann, "701E", "T1").text_at("id")}" }
+}
+
+// Uploads a document such as "tally/1", as whoever may.
+pub fn Call.upload(self, document: Str, text: Str) -> Reply {
+  @author_of(document).put("{@path}/documents/{document}", text, :text)
+}
+
+fn Call.author_of(self, document: Str) -> TestClient {
+  if document.starts_with("tally") { @gate } else { @agent }
+}
+
+pub const manifest = "bill,container,packages\nA,C1,10\nA,C2,20\nB,C3,30\n"
+
+// Returns an amendment that merges one bill into another.
+pub fn merge(bill: Str, into: Str) -> Text {
+  "\{\"steps\":[\{\"type\":\"merge\",\"bills\":[\"{bill}\"],\"into\":\"{into}\"}]}"
+}

@@ -1,7 +1,10 @@
 // The stored data, and the rules that every change to it has to pass.
 import unicode
+import server/attachments
 import server/saved_state { Tx }
 import server/store
+import ./bills { Bills }
+import ./formats { Contents, Kind }
 
 // The short name of a shipping line or a terminal, such as MAEU or T1.
 pub type Code = Text where is_code(it), "must be 1 to 16 capital letters and digits"
@@ -43,10 +46,32 @@ pub VoyageIndexes is store.Indexes<Text, Voyage> {
   }
 }
 
+pub type FileName = Text where is_file_name(it)
+
+fn is_file_name(text: Str) -> Bool {
+  1 <= text.size <= 100
+    and text.bytes.all(byte => byte.is_letter() or byte.is_digit() or byte is '-' | '_' | '.')
+}
+
+// An uploaded file. `arrival` is an id that sorts after those of earlier uploads.
+pub data Document {
+  kind: Kind,
+  arrival: Text,
+  file: attachments.File,
+  entries: Int,
+  uploaded_at: Moment,
+}
+
 pub type State {
   pub agents: store.Table<Text, Agent> = store.Table(),      // by member id
   pub terminals: store.Table<Text, Moment> = store.Table(),  // when each got its first key
   pub voyages: store.Table<Text, Voyage, store.InMemory, VoyageIndexes> = store.Table(),
+
+  // By voyage, kind and name.
+  pub documents: store.Table<(Text, Text, Text), Document> = store.Table(),
+
+  // What each document says, by voyage and arrival.
+  pub contents: store.Table<(Text, Text), Contents> = store.Table(),
 }
 
 pub State is store.Tables
@@ -54,18 +79,36 @@ pub State is store.Tables
 pub const database = saved_state.Database<State>.new()
 
 pub fn State.remove_voyage(edit self, id: Str) {
-  State { agents: _, terminals: _, voyages: _ } = self  // A new table has to be listed here.
+  // A new table won't compile until it's listed here.
+  State { agents: _, terminals: _, voyages: _, documents: _, contents: _ } = self
   @voyages.remove(id)
+  _ = @documents.remove_range(:under(id))
+  _ = @contents.remove_range(:under(id))
+}
+
+// Follows the voyage's manifests and amendments, in the order that they arrived.
+pub fn State.final_bills(self, id: Str) -> Bills {
+  var final = Bills.new()
+  for row in @contents.all().under(id) {
+    match row.value() {
+      :manifest(lines) => final.declare(lines)
+      :amendment(steps) => final.amend(steps)
+      :tally(_) => {}
+    }
+  }
+
+  final
 }
 
 const max_voyages_per_line = 100_000
 
 pub State is saved_state.Stored {
   keeps_members = true
+  keeps_files = true
 
   fn rules(before: State, after: State, edit tx: Tx) {
     // A new table won't compile until it's listed here.
-    State { agents, terminals, voyages } = after
+    State { agents, terminals, voyages, documents, contents: _ } = after
 
     by_staff = tx.role >= staff_role
     tx.guard_rule(
@@ -94,5 +137,11 @@ pub State is saved_state.Stored {
       within_quota,
       message: "Your line has too many voyages. Ask the port's staff to delete old ones.",
     )
+
+    files_are_kept = documents.all_changes(before.documents, ((id, _, _), earlier, later) => {
+      earlier is none or later?.file == earlier?.file or not voyages.has(id)
+    })
+
+    tx.guard_rule("an upload is kept as it was sent, as long as its voyage is", files_are_kept)
   }
 }

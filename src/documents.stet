@@ -1,0 +1,154 @@
+// Uploading, listing and downloading a voyage's manifests, amendments and tally sheets.
+import error
+import json { Json }
+import streams
+import server/attachments
+import server/http { Request, Response, SignedIn, TextBody }
+import server/verbs { Verbs }
+import ./access
+import ./bills { Refusal }
+import ./formats { Contents, Kind }
+import ./state { database, Document, FileName, State }
+
+const max_file_bytes = 16 << 20
+const max_documents_per_kind = 2_000
+
+pub fn add_routes(edit router: http.Router<Text>) {
+  router.with(access.sessions_and_keys, group => {
+    group.read("GET /voyages/:id/documents", list_documents)
+    group.stream("GET /voyages/:id/documents/:kind/:name", download)
+    group.with(http.Options { max_body: max_file_bytes, cpu: 2s }, uploads => {
+      uploads.write("PUT /voyages/:id/documents/:kind/:name", upload)
+    })
+  })
+}
+
+data DocumentView is Json { kind: Kind, name: Text, size: Int, sha256: Text, uploaded_at: Moment }
+
+fn view_of(name: Str, document: Document) -> DocumentView {
+  DocumentView {
+    kind: document.kind,
+    name,
+    size: document.file.blob.size,
+    sha256: document.file.sha256,
+    uploaded_at: document.uploaded_at,
+  }
+}
+
+// The client chooses the name, so it can safely send a file again when it got no reply.
+fn upload(
+  caller: SignedIn<Text>,
+  request: Request,
+  id: Str,
+  kind: Kind,
+  name: FileName,
+  body: TextBody,
+) -> Response {
+  party = access.party_now(caller)
+  access.check_may_write(database.state(), party, id, kind)
+  contents = request.compute(() => formats.parse(kind, body.text))
+
+  var sent: Size = 0
+  (status, document) = attachments.create(
+    caller,
+    party.quota_owner(),
+    database.upload_folder(),
+    max_file_bytes,
+    () => streams.next_from(body.text.bytes, edit sent),
+    database,
+    (state, tx, file) => {
+      access.check_may_write(state, access.party_of(state, tx.members, caller), id, kind)
+      if state.documents.get((id, kind.name, name)) is some(earlier) {
+        if earlier.file.sha256 != file.sha256 {
+          fail error.conflict("Another file has that name.", code: "name_taken")
+        }
+
+        return (u16(200), earlier)
+      }
+
+      new = Document {
+        kind,
+        arrival: tx.new_id(),
+        file,
+        entries: contents.entries(),
+        uploaded_at: tx.now,
+      }
+
+      add_document(edit state, id, name, new, contents)
+      (u16(201), new)
+    },
+  )
+
+  http.json_of(status, view_of(name, document))
+}
+
+fn add_document(edit state: State, id: Str, name: Str, document: Document, contents: Contents) {
+  kind = document.kind
+  state.documents.insert((id, kind.name, name), document)
+  state.contents.insert((id, document.arrival), contents)
+
+  // Each kind has its own quota, so that the line and the terminal can't use up each other's.
+  of_kind = state.documents.all().under((id, kind.name)).values()
+  if of_kind.size > max_documents_per_kind
+      or of_kind.sum(each => each.entries) > formats.max_entries {
+    fail error.conflict("The voyage has no room for this {kind}.", code: "voyage_full")
+  }
+
+  if kind is not :tally {
+    _ = state.final_bills(id) catch refusal { fail refused(refusal) }
+  }
+}
+
+fn refused(refusal: Refusal) -> error.Error {
+  (code, sentence, subject): (Literal, Literal, Text) = match refusal {
+    :bill_exists(bill) => ("bill_exists", `The voyage already has a bill {it}.`, bill)
+    :container_repeated(container) =>
+      ("container_repeated", `Container {it} is listed twice.`, container)
+    :unknown_bill(bill) => ("unknown_bill", `The voyage has no bill {it}.`, bill)
+    :bill_replaced(bill) => ("bill_replaced", `Bill {it} has already been split or merged.`, bill)
+    :amendment_loops(bill) => ("amendment_loops", `The amendments loop back to bill {it}.`, bill)
+    :container_left_out(container) =>
+      ("container_left_out", `The split leaves out container {it}.`, container)
+    :container_not_on_bill(container) =>
+      ("container_not_on_bill", `Container {it} isn't on the bill that's split.`, container)
+  }
+
+  error.with_sentence(error.conflict(code: "{code}"), sentence, [("it", subject)])
+}
+
+data Documents is Json { items: List<DocumentView> }
+
+// They're listed in the order that they arrived.
+fn list_documents(caller: SignedIn<Text>, request: Request, id: Str) -> Documents {
+  party = access.party_now(caller)
+  database.read(request, state => {
+    _ = access.voyage(state, party, id)
+    rows = state.documents.all()
+      .under(id)
+      .to_list()
+      .filter(((_, document)) => party.may_read(document.kind))
+    Documents {
+      items: rows
+        .sorted_by(((_, document)) => document.arrival)
+        .map((((_, _, name), document)) => view_of(name, document)),
+    }
+  })
+}
+
+fn download(
+  caller: SignedIn<Text>,
+  edit out: http.Stream,
+  request: Request,
+  id: Str,
+  kind: Kind,
+  name: FileName,
+) {
+  party = access.party_now(caller)
+  file = database.read(request, state => {
+    access.check_may_read(state, party, id, kind)
+    error.found(state.documents.get((id, kind.name, name))).file
+  })
+
+  media_type = if kind is :amendment { "application/json" } else { "text/csv; charset=utf-8" }
+  attachments.send(request, database.upload_folder(), file, media_type, name, edit out)
+}

@@ -1,0 +1,106 @@
+import tasks
+import server/scenarios
+import ./scenes { agent, manifest, merge, open_call, staff, terminal, with_server }
+
+with scenarios
+
+const hatch = "container,packages\nC1,10\n"
+
+test "each upload is kept as it was sent, and they're listed in order" {
+  with_server(() => {
+    call = open_call()
+    files = [
+      ("tally/z.csv", hatch),
+      ("manifest/m.csv", manifest),
+      ("amendment/a.json", merge("A", "M")),
+    ]
+    for (path, text) in files { expect call.upload(path, text).status() == 201 }
+
+    listed = call.agent.get("{call.path}/documents")
+    for at, (path, text) in files {
+      expect "{listed.text_at("items.{at}.kind")}/{listed.text_at("items.{at}.name")}" == path
+      expect call.agent.get("{call.path}/documents/{path}").body == text
+    }
+  })
+}
+
+test "a file that's sent again counts once, and can't be overwritten" {
+  with_server(() => {
+    call = open_call()
+    expect call.upload("tally/1", hatch).status() == 201
+    expect call.upload("tally/1", hatch).status() == 200
+    expect call.upload("tally/1", "{hatch}C2,20\n").text_at("error") == "name_taken"
+    expect call.agent.get("{call.path}/documents").int_at("items.size") == 1
+  })
+}
+
+test "only the line writes its paperwork, and only the terminal its tallies" {
+  with_server(() => {
+    call = open_call()
+    (tally_path, manifest_path) =
+      ("{call.path}/documents/tally/1", "{call.path}/documents/manifest/1")
+    for client in [call.agent, staff()] {
+      expect client.put(tally_path, hatch, :text).status() == 403
+    }
+
+    for client in [call.gate, staff()] {
+      expect client.put(manifest_path, manifest, :text).status() == 403
+    }
+
+    expect terminal("T2").put(tally_path, hatch, :text).status() == 404
+    expect agent("bo", "MSCU").put(manifest_path, manifest, :text).status() == 404
+
+    key_id = staff().get("/terminals/T1/keys").text_at("items.0.id")
+    _ = staff().delete("/terminals/T1/keys/{key_id}")
+    expect call.gate.put(tally_path, hatch, :text).status() == 401
+  })
+}
+
+test "a terminal sees only the tallies" {
+  with_server(() => {
+    call = open_call()
+    _ = (call.upload("manifest/1", manifest), call.upload("tally/1", hatch))
+    expect call.gate.get("{call.path}/documents").int_at("items.size") == 1
+    expect call.gate.get("{call.path}/documents/tally/1").body == hatch
+    expect call.gate.get("{call.path}/documents/manifest/1").status() == 403
+  })
+}
+
+test "an amendment that closes a loop is rejected, and isn't kept" {
+  with_server(() => {
+    call = open_call()
+    _ = call.upload("manifest/1", manifest)
+    expect call.upload("amendment/1", merge("A", "M")).status() == 201
+    expect call.upload("amendment/2", merge("M", "N")).status() == 201
+    looped = call.upload("amendment/3", merge("N", "A"))
+    expect looped.status() == 409 and looped.text_at("error") == "amendment_loops"
+    expect looped.text_at("message") == "The amendments loop back to bill A."
+    expect call.upload("amendment/3", merge("N", "P")).status() == 201
+  })
+}
+
+test "of two amendments that arrive together and would loop, one is rejected" {
+  with_server(() => {
+    call = open_call()
+    _ = call.upload("manifest/1", manifest)
+    merges = [merge("A", "B"), merge("B", "A")]
+    statuses = simulate(
+      only: [],
+      () => tasks.map_index(2, i => call.upload("amendment/{i}", merges[i]).status()),
+    )
+    expect statuses.sorted() == [201, 409]
+  })
+}
+
+test "a faulty file is refused with the reason" {
+  with_server(() => {
+    call = open_call()
+    expect call.upload("tally/1", "container,packages\nC1,many\n").text_at("message")
+      == "Line 2: the packages cell isn't valid."
+    expect call.upload("amendment/1", `{"steps":[{"type":"merge","bills":7}]}`)
+      .text_at("message")
+      .contains("steps[0].bills")
+    expect call.upload("manifest/1", "{manifest}C,C1,1\n").text_at("error") == "container_repeated"
+    expect call.agent.get("{call.path}/documents").int_at("items.size") == 0
+  })
+}
