@@ -1,4 +1,4 @@
-// Uploading, listing and downloading a voyage's manifests, amendments and tally sheets.
+// Uploading, withdrawing and reading a voyage's manifests, amendments and tally sheets.
 import error
 import json { Json }
 import streams
@@ -17,13 +17,21 @@ pub fn add_routes(edit router: http.Router<Text>) {
   router.with(access.sessions_and_keys, group => {
     group.read("GET /voyages/:id/documents", list_documents)
     group.stream("GET /voyages/:id/documents/:kind/:name", download)
+    group.write("DELETE /voyages/:id/documents/:kind/:name", withdraw)
     group.with(http.Options { max_body: max_file_bytes, cpu: 2s }, uploads => {
       uploads.write("PUT /voyages/:id/documents/:kind/:name", upload)
     })
   })
 }
 
-data DocumentView is Json { kind: Kind, name: Text, size: Int, sha256: Text, uploaded_at: Moment }
+data DocumentView is Json {
+  kind: Kind,
+  name: Text,
+  size: Int,
+  sha256: Text,
+  uploaded_at: Moment,
+  withdrawn_at: Moment?,
+}
 
 fn view_of(name: Str, document: Document) -> DocumentView {
   DocumentView {
@@ -32,6 +40,7 @@ fn view_of(name: Str, document: Document) -> DocumentView {
     size: document.file.blob.size,
     sha256: document.file.sha256,
     uploaded_at: document.uploaded_at,
+    withdrawn_at: document.withdrawn_at,
   }
 }
 
@@ -59,7 +68,7 @@ fn upload(
     (state, tx, file) => {
       access.check_may_write(state, access.party_of(state, tx.members, caller), id, kind)
       if state.documents.get((id, kind.name, name)) is some(earlier) {
-        if earlier.file.sha256 != file.sha256 {
+        if earlier.file.sha256 != file.sha256 or earlier.withdrawn_at is not none {
           fail error.conflict("Another file has that name.", code: "name_taken")
         }
 
@@ -89,14 +98,39 @@ fn add_document(edit state: State, id: Str, name: Str, document: Document, conte
 
   // Each kind has its own quota, so that the line and the terminal can't use up each other's.
   of_kind = state.documents.all().under((id, kind.name)).values()
-  if of_kind.size > max_documents_per_kind
-      or of_kind.sum(each => each.entries) > formats.max_entries {
+  entries = of_kind.filter(each => each.withdrawn_at is none).sum(each => each.entries)
+  if of_kind.size > max_documents_per_kind or entries > formats.max_entries {
     fail error.conflict("The voyage has no room for this {kind}.", code: "voyage_full")
   }
 
-  if kind is not :tally {
-    _ = state.final_bills(id) catch refusal { fail refused(refusal) }
-  }
+  if kind is not :tally { check_bills(state, id) }
+}
+
+// The file stays on record, but no longer counts. That's how a mistake is corrected.
+fn withdraw(
+  caller: SignedIn<Text>,
+  request: Request,
+  id: Str,
+  kind: Kind,
+  name: FileName,
+) -> Response {
+  database.write(request, caller, (state, tx) => {
+    access.check_may_write(state, access.party_of(state, tx.members, caller), id, kind)
+    var document = error.found(state.documents.get((id, kind.name, name)))
+    if document.withdrawn_at is none {
+      document.withdrawn_at = tx.now
+      state.contents.remove((id, document.arrival))
+      state.documents.put((id, kind.name, name), document)
+      if kind is not :tally { check_bills(state, id) }
+    }
+
+    http.empty(204)
+  })
+}
+
+// Refuses a change that would leave the voyage with amendments that can't be followed.
+fn check_bills(state: State, id: Str) {
+  _ = state.final_bills(id) catch refusal { fail refused(refusal) }
 }
 
 fn refused(refusal: Refusal) -> error.Error {

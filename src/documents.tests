@@ -104,3 +104,30 @@ test "a faulty file is refused with the reason" {
     expect call.agent.get("{call.path}/documents").int_at("items.size") == 0
   })
 }
+
+test "a withdrawn file stays on record, and keeps its name" {
+  with_server(() => {
+    call = open_call()
+    _ = call.upload("tally/1", hatch)
+    expect call.agent.delete("{call.path}/documents/tally/1").status() == 403
+    for _ in 0..2 { expect call.withdraw("tally/1").status() == 204 }
+    expect call.withdraw("tally/2").status() == 404
+
+    expect call.agent.get("{call.path}/documents").contains("withdrawn_at")
+    expect call.agent.get("{call.path}/documents/tally/1").body == hatch
+    expect call.upload("tally/1", hatch).text_at("error") == "name_taken"
+  })
+}
+
+test "a manifest can be replaced once no amendment depends on it" {
+  with_server(() => {
+    call = open_call()
+    _ = (call.upload("manifest/1", manifest), call.upload("amendment/1", merge("A", "M")))
+    expect call.withdraw("manifest/1").text_at("error") == "unknown_bill"
+    expect call.upload("manifest/2", manifest).text_at("error") == "bill_exists"
+
+    expect call.withdraw("amendment/1").status() == 204
+    expect call.withdraw("manifest/1").status() == 204
+    expect call.upload("manifest/2", manifest).status() == 201
+  })
+}

@@ -52,6 +52,10 @@ pub fn Call.upload(self, document: Str, text: Str) -> Reply {
   @author_of(document).put("{@path}/documents/{document}", text, :text)
 }
 
+pub fn Call.withdraw(self, document: Str) -> Reply {
+  @author_of(document).delete("{@path}/documents/{document}")
+}
+
 fn Call.author_of(self, document: Str) -> TestClient {
   if document.starts_with("tally") { @gate } else { @agent }
 }

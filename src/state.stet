@@ -60,6 +60,7 @@ pub data Document {
   file: attachments.File,
   entries: Int,
   uploaded_at: Moment,
+  withdrawn_at: Moment? = none,
 }
 
 pub type State {
@@ -70,7 +71,7 @@ pub type State {
   // By voyage, kind and name.
   pub documents: store.Table<(Text, Text, Text), Document> = store.Table(),
 
-  // What each document says, by voyage and arrival.
+  // What each document says, by voyage and arrival. One that's withdrawn has no row here.
   pub contents: store.Table<(Text, Text), Contents> = store.Table(),
 }
 
