@@ -11,6 +11,7 @@ import ./formats { Contents, Kind }
 import ./state { database, Document, FileName, State }
 
 const max_file_bytes = 16 << 20
+const max_amendment_bytes = 4 << 20  // JSON takes far more memory to read than its own size.
 const max_documents_per_kind = 2_000
 
 pub fn add_routes(edit router: http.Router<Text>) {
@@ -18,8 +19,13 @@ pub fn add_routes(edit router: http.Router<Text>) {
     group.read("GET /voyages/:id/documents", list_documents)
     group.stream("GET /voyages/:id/documents/:kind/:name", download)
     group.write("DELETE /voyages/:id/documents/:kind/:name", withdraw)
-    group.with(http.Options { max_body: max_file_bytes, cpu: 2s }, uploads => {
-      uploads.write("PUT /voyages/:id/documents/:kind/:name", upload)
+    group.with(http.Options { max_body: max_file_bytes }, sheets => {
+      sheets.write("PUT /voyages/:id/documents/manifest/:name", upload_manifest)
+      sheets.write("PUT /voyages/:id/documents/tally/:name", upload_tally)
+    })
+
+    group.with(http.Options { max_body: max_amendment_bytes }, amendments => {
+      amendments.write("PUT /voyages/:id/documents/amendment/:name", upload_amendment)
     })
   })
 }
@@ -42,6 +48,36 @@ fn view_of(name: Str, document: Document) -> DocumentView {
     uploaded_at: document.uploaded_at,
     withdrawn_at: document.withdrawn_at,
   }
+}
+
+fn upload_manifest(
+  caller: SignedIn<Text>,
+  request: Request,
+  id: Str,
+  name: FileName,
+  body: TextBody,
+) -> Response {
+  upload(caller, request, id, :manifest, name, body)
+}
+
+fn upload_amendment(
+  caller: SignedIn<Text>,
+  request: Request,
+  id: Str,
+  name: FileName,
+  body: TextBody,
+) -> Response {
+  upload(caller, request, id, :amendment, name, body)
+}
+
+fn upload_tally(
+  caller: SignedIn<Text>,
+  request: Request,
+  id: Str,
+  name: FileName,
+  body: TextBody,
+) -> Response {
+  upload(caller, request, id, :tally, name, body)
 }
 
 // The client chooses the name, so it can safely send a file again when it got no reply.

@@ -17,9 +17,6 @@ pub const max_entries = 100_000
 
 const max_columns = 200
 
-// JSON takes far more memory to read than its own size.
-const max_amendment_bytes = 4 << 20
-
 pub fn parse(kind: Kind, text: Str) -> Contents {
   contents: Contents = match kind {
     :manifest => :manifest(read_rows(text, row => Cargo {
@@ -77,7 +74,9 @@ fn read_rows<T: Owned>(text: Str, to_line: fn(csv.Reader) -> T fails error.Error
     rows.rename_columns(name => name.trim().lower_ascii())
     while rows.next() {
       if not rows.row.all(written => written.is_blank()) { lines.push(to_line(rows)) }
-      if lines.size > max_entries { fail too_large("A sheet may have {max_entries} lines.") }
+      if lines.size > max_entries {
+        fail error.new(413, "A sheet may have {max_entries} lines.", code: "too_large")
+      }
     }
   } catch csv.ParseError(fault) {
     fail bad_file("Line {fault.line}: {fault.kind.message()}.")
@@ -100,10 +99,6 @@ type WrittenStep = split(WrittenSplit) | merge(WrittenMerge)
 WrittenStep is Json { tag = :member("type") }
 
 fn read_amendment(text: Str) -> List<Step> {
-  if text.size > max_amendment_bytes {
-    fail too_large("An amendment may have {max_amendment_bytes} bytes.")
-  }
-
   amendment = json.decode_strict<Amendment>(text) catch fault {
     fail error.with_sentence(
       bad_file("The amendment isn't valid."),
@@ -156,8 +151,4 @@ fn check(is_valid: Bool, take reason: error.Sentence) {
 
 fn bad_file(take reason: error.Sentence) -> error.Error {
   error.bad_request(reason, code: "bad_file")
-}
-
-fn too_large(take reason: error.Sentence) -> error.Error {
-  error.new(413, reason, code: "too_large")
 }
