@@ -120,6 +120,7 @@ fn upload(
       }
 
       add_document(edit state, id, name, new, contents)
+      state.request_report(edit tx, id)
       (u16(201), new)
     },
   )
@@ -158,6 +159,7 @@ fn withdraw(
       state.contents.remove((id, document.arrival))
       state.documents.put((id, kind.name, name), document)
       if kind is not :tally { check_bills(state, id) }
+      state.request_report(edit tx, id)
     }
 
     http.empty(204)

@@ -13,6 +13,8 @@ import server/members
 import server/saved_state
 import ./accounts
 import ./documents
+import ./reconciling
+import ./reports
 import ./state { database, staff_role }
 import ./terminals
 import ./voyages
@@ -22,6 +24,8 @@ fn add_routes(edit router: http.Router<Text>) {
   terminals.add_routes(edit router)
   voyages.add_routes(edit router)
   documents.add_routes(edit router)
+  reports.add_routes(edit router)
+  router.background(() => reconciling.run())
   router.health("/healthz", () => true)
 }
 

@@ -1,4 +1,5 @@
 // Matches tallied containers to a voyage's final bills.
+import json { Json }
 import ./bills { Bills, Cargo, Packages }
 
 // One line of a tally sheet.
@@ -14,6 +15,7 @@ pub data Finding { listing: Listing? = none, times_tallied: Int = 0, packages_ta
 pub type Findings = Map<Text, Finding>
 
 pub type Outcome = matched | short | over | unmanifested | packages_missing
+pub Outcome is Json
 
 pub fn Finding.outcome(self) -> Outcome {
   claim (result is :unmanifested) == (@listing is none)

@@ -1,6 +1,6 @@
 // Helpers for the tests that run the real server on a simulated network, disk and clock.
 import json
-import server/scenarios { Reply, TestClient, anonymous, as_user }
+import server/scenarios { Reply, TestClient, anonymous, as_user, becomes_true }
 import ./main
 
 pub fn with_server(scene: fn()) {
@@ -54,6 +54,12 @@ pub fn Call.upload(self, document: Str, text: Str) -> Reply {
 
 pub fn Call.withdraw(self, document: Str) -> Reply {
   @author_of(document).delete("{@path}/documents/{document}")
+}
+
+// Waits for the voyage to be reconciled, and returns its report.
+pub fn Call.report(self) -> Reply {
+  expect becomes_true(1m, () => @agent.get("{@path}/report").status() == 200)
+  @agent.get("{@path}/report")
 }
 
 fn Call.author_of(self, document: Str) -> TestClient {

@@ -5,6 +5,7 @@ import server/saved_state { Tx }
 import server/store
 import ./bills { Bills }
 import ./formats { Contents, Kind }
+import ./matching { Findings, Tallied }
 
 // The short name of a shipping line or a terminal, such as MAEU or T1.
 pub type Code = Text where is_code(it), "must be 1 to 16 capital letters and digits"
@@ -63,6 +64,11 @@ pub data Document {
   withdrawn_at: Moment? = none,
 }
 
+// A voyage that's waiting to be reconciled. It gets a new `revision` whenever its documents change.
+pub data Pending { line: Text, revision: Text }
+
+pub data Report { reconciled_at: Moment, findings: Frozen<Findings> }
+
 pub type State {
   pub agents: store.Table<Text, Agent> = store.Table(),      // by member id
   pub terminals: store.Table<Text, Moment> = store.Table(),  // when each got its first key
@@ -73,6 +79,10 @@ pub type State {
 
   // What each document says, by voyage and arrival. One that's withdrawn has no row here.
   pub contents: store.Table<(Text, Text), Contents> = store.Table(),
+
+  // Each voyage is in just one of these two, so a report that exists is up to date.
+  pub readonly pending: store.Table<Text, Pending> = store.Table(),
+  pub readonly reports: store.Table<Text, Report> = store.Table(),
 }
 
 pub State is store.Tables
@@ -81,10 +91,27 @@ pub const database = saved_state.Database<State>.new()
 
 pub fn State.remove_voyage(edit self, id: Str) {
   // A new table won't compile until it's listed here.
-  State { agents: _, terminals: _, voyages: _, documents: _, contents: _ } = self
+  State { agents: _, terminals: _, voyages: _, documents: _, contents: _, pending: _, reports: _ } =
+    self
   @voyages.remove(id)
   _ = @documents.remove_range(:under(id))
   _ = @contents.remove_range(:under(id))
+  @pending.remove(id)
+  @reports.remove(id)
+}
+
+// Call this in each change that opens a voyage, or adds or withdraws one of its documents.
+pub fn State.request_report(edit self, edit tx: Tx, id: Str) {
+  voyage = @voyages.get(id) else panic("the caller has found the voyage")
+  @reports.remove(id)
+  @pending.put(id, Pending { line: voyage.line, revision: tx.new_id() })
+}
+
+// Drops the report if the voyage has changed, or been deleted, since that revision.
+pub fn State.save_report(edit self, id: Str, revision: Str, report: Report) {
+  if @pending.get(id)?.revision != revision { return }
+  @pending.remove(id)
+  @reports.insert(id, report)
 }
 
 // Follows the voyage's manifests and amendments, in the order that they arrived.
@@ -101,6 +128,16 @@ pub fn State.final_bills(self, id: Str) -> Bills {
   final
 }
 
+// Returns the lines of all of the voyage's tally sheets.
+pub fn State.tallies(self, id: Str) -> List<Tallied> {
+  var lines = List<Tallied>()
+  for row in @contents.all().under(id) {
+    if row.value() is :tally(sheet) { lines.extend(sheet) }
+  }
+
+  lines
+}
+
 const max_voyages_per_line = 100_000
 
 pub State is saved_state.Stored {
@@ -109,7 +146,7 @@ pub State is saved_state.Stored {
 
   fn rules(before: State, after: State, edit tx: Tx) {
     // A new table won't compile until it's listed here.
-    State { agents, terminals, voyages, documents, contents: _ } = after
+    State { agents, terminals, voyages, documents, contents, pending, reports } = after
 
     by_staff = tx.role >= staff_role
     tx.guard_rule(
@@ -144,5 +181,14 @@ pub State is saved_state.Stored {
     })
 
     tx.guard_rule("an upload is kept as it was sent, as long as its voyage is", files_are_kept)
+
+    reports_are_current = contents.all_changes(before.contents, ((id, _), _, _) => {
+      not reports.has(id) and (pending.get(id) != before.pending.get(id) or not voyages.has(id))
+    })
+
+    tx.guard_rule(
+      "a change to a voyage's documents discards its report, even one that's under way",
+      reports_are_current,
+    )
   }
 }

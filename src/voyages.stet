@@ -45,6 +45,7 @@ fn open_voyage(caller: SignedIn<Text>, request: Request, new: NewVoyage) -> Resp
     }
 
     state.voyages.insert(id, voyage)
+    state.request_report(edit tx, id)
     Created(view_of(id, voyage)).respond()
   })
 }

@@ -1,0 +1,56 @@
+import server/scenarios
+import ./scenes { agent, manifest, merge, open_call, staff, with_server }
+
+with scenarios
+
+const split = `{"steps":[{"type":"split","bill":"A","into":[{"bill":"A1","containers":["C1"]},{"bill":"A2","containers":["C2"]}]}]}`
+
+test "a report has each container under its final bill, or as unmanifested" {
+  with_server(() => {
+    call = open_call()
+    _ = call.upload("tally/1", "container,packages\nC3,31\nC9,5\n")
+    _ = call.upload("manifest/1", manifest)
+    _ = call.upload("amendment/z", split)
+    _ = call.upload("amendment/a", merge("A2", "B"))
+    _ = call.upload("tally/2", "container,packages\nc-1,10\n")
+
+    report = call.report()
+    expect report.json_at("totals")
+      == `{"matched":1,"short":1,"over":1,"unmanifested":1,"packages_missing":0}`
+    expect report.int_at("bills.size") == 2
+    expect report.text_at("bills.0.bill") == "A1" and report.text_at("bills.1.bill") == "B"
+    expect report.text_at("bills.0.containers.0.outcome") == "matched"
+    expect report.json_at("bills.1.containers.0")
+      == `{"container":"C2","outcome":"short","final_bill":"B","original_bill":"A","packages_declared":20,"packages_tallied":0,"times_tallied":0}`
+    expect report.text_at("bills.1.containers.1.outcome") == "over"
+    expect report.json_at("unmanifested")
+      == `[{"container":"C9","outcome":"unmanifested","packages_tallied":5,"times_tallied":1}]`
+  })
+}
+
+test "a report that's out of date is never sent" {
+  with_server(() => {
+    call = open_call()
+    expect call.report().int_at("bills.size") == 0
+    _ = call.upload("manifest/1", manifest)
+    expect call.report().int_at("totals.short") == 3
+
+    _ = call.upload("tally/1", "container,packages\nC1,10\n")
+    early = call.agent.get("{call.path}/report")
+    expect early.status() == 409 and early.text_at("error") == "reconciling"
+    expect call.report().int_at("totals.short") == 2
+
+    _ = call.withdraw("tally/1")
+    expect call.report().int_at("totals.short") == 3
+  })
+}
+
+test "a report is for its line and staff" {
+  with_server(() => {
+    call = open_call()
+    _ = call.report()
+    expect staff().get("{call.path}/report").status() == 200
+    expect call.gate.get("{call.path}/report").status() == 401
+    expect agent("bo", "MSCU").get("{call.path}/report").status() == 404
+  })
+}
