@@ -1,7 +1,9 @@
-// Sends a voyage's report.
+// Sends a voyage's report as JSON, and its discrepancies as a sheet.
+import csv
 import error
 import json { Json }
 import server/http { Request, SignedIn }
+import server/sheets
 import server/verbs { Verbs }
 import ./access { Party }
 import ./matching { Finding, Findings, Outcome }
@@ -9,6 +11,7 @@ import ./state { database, Report, State }
 
 pub fn add_routes(edit router: http.Router<Text>) {
   router.read("GET /voyages/:id/report", show_report)
+  router.read("GET /voyages/:id/discrepancies.csv", download_discrepancies)
 }
 
 fn current_report(state: State, party: Party, id: Str) -> Report {
@@ -20,7 +23,7 @@ fn current_report(state: State, party: Party, id: Str) -> Report {
 }
 
 // A container, as the report shows it. One that's unmanifested has no bills and nothing declared.
-data Row is Json {
+data Row is Json, csv.Csv {
   container: Text,
   outcome: Outcome,
   final_bill: Text?,
@@ -77,4 +80,18 @@ fn view_of(report: Report) -> ReportView {
 fn show_report(caller: SignedIn<Text>, request: Request, id: Str) -> http.Response {
   party = access.party_now(caller)
   database.read(request, state => http.json_of(200, view_of(current_report(state, party, id))))
+}
+
+fn download_discrepancies(caller: SignedIn<Text>, request: Request, id: Str) -> http.Response {
+  party = access.party_now(caller)
+  database.read(request, state => {
+    var sheet = csv.Writer.for_people(',')
+    sheet.write_header<Row>()
+    for row in sorted_rows(current_report(state, party, id).findings) {
+      if row.outcome is :matched { continue }
+      sheet.write_record(row) catch _ { panic("a row has only text and whole numbers") }
+    }
+
+    sheets.download("discrepancies.csv", sheet)
+  })
 }

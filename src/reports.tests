@@ -54,3 +54,27 @@ test "a report is for its line and staff" {
     expect agent("bo", "MSCU").get("{call.path}/report").status() == 404
   })
 }
+
+test "the sheet lists each discrepancy, and nothing that matched" {
+  with_server(() => {
+    call = open_call()
+    _ = call.upload("manifest/1", "{manifest}007,C4,40\nB,C5,50\n")
+    _ = call.upload("amendment/1", merge("A", "M"))
+    _ = call.upload("tally/1", "container,packages\nC9,5\nC1,10\nC3,30\nC4,39\nC5,51\n")
+    _ = call.upload("tally/2", "container,packages\nC3,30\n")
+    expect call.agent.get("{call.path}/discrepancies.csv").status() == 409
+
+    _ = call.report()
+    sheet = call.agent.get("{call.path}/discrepancies.csv")
+    expect sheet.header("content-type") == "text/csv; charset=utf-8"
+    expect sheet.body.trim_prefix("\u{feff}").lines() == [
+      "container,outcome,final_bill,original_bill,packages_declared,packages_tallied,times_tallied",
+      "C9,unmanifested,,,,5,1",
+      // A spreadsheet would make 007 into 7.
+      `"C4","packages_missing","'007","'007","40","39","1"`,
+      "C3,over,B,B,30,60,2",
+      "C5,over,B,B,50,51,1",
+      "C2,short,M,A,20,0,0",
+    ]
+  })
+}
