@@ -1,0 +1,83 @@
+// These tests break each rule in `State.rules` on purpose. The routes never do, so nothing else
+// would notice if a rule were weakened.
+
+fn voyage_of(line: Code, number: Title = "701E") -> Voyage {
+  Voyage { line, terminal: "T1", vessel: "Emma", number }
+}
+
+fn document_with(text: Str) -> Document {
+  Document {
+    kind: :tally,
+    arrival: "1",
+    file: attachments.fake_file(text),
+    entries: 1,
+    uploaded_at: Moment.epoch(),
+  }
+}
+
+fn empty_report() -> Report {
+  Report { reconciled_at: Moment.epoch(), findings: Frozen.of(Findings()) }
+}
+
+// Ann is an agent of MAEU, whose voyage v has one document, and is waiting for its report.
+fn sample() -> State {
+  var state = State {}
+  state.agents.insert("ann", Agent { name: "ann", line: "MAEU" })
+  state.voyages.insert("v", voyage_of("MAEU"))
+  state.documents.insert(("v", "tally", "1"), document_with("first"))
+  state.pending.insert("v", Pending { line: "MAEU", revision: "r1" })
+  state
+}
+
+fn is_allowed(role: Int, make_edit: fn(edit State, edit Tx)) -> Bool {
+  before = sample()
+  var after = copy before, tx = saved_state.fake_tx("ann", Moment.epoch(), role)
+  make_edit(edit after, edit tx)
+  saved_state.run_rules(before, after, edit tx)
+  tx.broken_rule is none
+}
+
+test "only staff change agents and terminals" {
+  role = each(0, staff_role)
+  expect is_allowed(role, (state, _) => state.agents.remove("ann")) == (role == staff_role)
+  expect is_allowed(role, (state, tx) => state.terminals.put("T2", tx.now)) == (role == staff_role)
+}
+
+test "a voyage belongs to the line whose agent opened it" {
+  expect is_allowed(0, (state, _) => state.voyages.put("w", voyage_of("MAEU", "702W")))
+  expect not is_allowed(0, (state, _) => state.voyages.put("w", voyage_of("MSCU")))
+}
+
+test "a line's voyages are limited" {
+  added = each(max_voyages_per_line - 1, max_voyages_per_line)
+  allowed = is_allowed(
+    0,
+    (state, _) => for i in 0..added { state.voyages.put("{i}", voyage_of("MAEU", "{i}")) },
+  )
+  expect allowed == (added < max_voyages_per_line)
+}
+
+test "an upload is kept as it was sent, as long as its voyage is" {
+  key = ("v", "tally", "1")
+  expect not is_allowed(0, (state, _) => state.documents.remove(key))
+  expect not is_allowed(0, (state, _) => state.documents.put(key, document_with("second")))
+  expect is_allowed(staff_role, (state, _) => state.remove_voyage("v"))
+}
+
+test "a change to a voyage's documents has to request a new report" {
+  is_requested = each(false, true)
+  allowed = is_allowed(0, (state, tx) => {
+    state.contents.put(("v", "2"), :tally([]))
+    if is_requested { state.request_report(edit tx, "v") }
+  })
+
+  expect allowed == is_requested
+}
+
+test "a report of an earlier revision is dropped" {
+  var state = sample()
+  state.save_report("v", "r0", empty_report())
+  expect state.pending.has("v") and not state.reports.has("v")
+  state.save_report("v", "r1", empty_report())
+  expect state.reports.has("v") and not state.pending.has("v")
+}
