@@ -56,6 +56,17 @@ test "only the line writes its paperwork, and only the terminal its tallies" {
   })
 }
 
+test "only the line amends its bills, or withdraws its paperwork" {
+  with_server(() => {
+    call = open_call()
+    _ = call.upload("manifest/1", manifest)
+    for (client, status) in [(agent("bo", "MSCU"), 404), (call.gate, 403), (staff(), 403)] {
+      expect client.put("{call.path}/documents/amendment/1", merge("A", "M")).status() == status
+      expect client.delete("{call.path}/documents/manifest/1").status() == status
+    }
+  })
+}
+
 test "a terminal sees only the tallies" {
   with_server(() => {
     call = open_call()

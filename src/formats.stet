@@ -32,7 +32,14 @@ pub fn parse(kind: Kind, text: Str) -> Contents {
   }
 
   check(contents.entries() > 0, "The file lists nothing.")
+  check_size(contents.entries())
   contents
+}
+
+fn check_size(entries: Int) {
+  if entries > max_entries {
+    fail error.new(413, "A file may have {max_entries} entries.", code: "too_large")
+  }
 }
 
 // A measure of size for quotas: a sheet's lines, or the bills and containers that steps name.
@@ -74,9 +81,7 @@ fn read_rows<T: Owned>(text: Str, to_line: fn(csv.Reader) -> T fails error.Error
     rows.rename_columns(name => name.trim().lower_ascii())
     while rows.next() {
       if not rows.row.all(written => written.is_blank()) { lines.push(to_line(rows)) }
-      if lines.size > max_entries {
-        fail error.new(413, "A sheet may have {max_entries} lines.", code: "too_large")
-      }
+      check_size(lines.size)  // Stop early, since short lines take far more memory than bytes.
     }
   } catch csv.ParseError(fault) {
     fail bad_file("Line {fault.line}: {fault.kind.message()}.")

@@ -16,11 +16,9 @@ fn set_up_customer(name: Str) -> Customer {
   agent = logged_in(name)
   gate = terminal(code)
   call = Call { agent, gate, path: "/voyages/{post_voyage(agent, name, code).text_at("id")}" }
-  _ = call.upload("manifest/{name}", "bill,container,packages\n{code},{code}1,1\nB,{code}2,2\n")
-  _ = call.upload("amendment/{name}", merge("B", code))
-  _ = call.upload("tally/{name}", "container,packages\n{code}1,1\n")
-  _ = call.upload("tally/{name}-wrong", "container,packages\n{code}2,1\n")
-  _ = call.withdraw("tally/{name}-wrong")
+  _ = call.upload("manifest/first", "bill,container,packages\n{code},{code}1,1\nB,{code}2,2\n")
+  _ = call.upload("amendment/first", merge("B", code))
+  _ = call.upload("tally/first", "container,packages\n{code}1,1\n")
   _ = call.report()
   change = json.object().put("password", "{name}2 password").put("new_password", "{name}2 password")
   _ = logged_in("{name}2").post("/password", change.finish())

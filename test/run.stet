@@ -3,12 +3,18 @@
 import exec
 import json { Json }
 import settings
+import tasks
 import web
 
 data Login is Json { name: Text, password: Text }
 data Session is Json { token: Text }
+data IssuedKey is Json { key: Text }
+data Voyage is Json { id: Text }
+data Totals { matched: Int = 0, short: Int = 0, over: Int = 0, unmanifested: Int = 0 }
+data Report is Json { totals: Totals }
 
 const password = "a long password"
+const most = 100_000  // A voyage's limit for each kind of document.
 
 // Starts the server, and waits until it says that it's ready.
 fn start() -> exec.Child {
@@ -28,23 +34,159 @@ fn start() -> exec.Child {
   server
 }
 
-fn log_in(name: Str) -> web.Client {
+fn client(token: Str? = none) -> web.Client {
   url = settings.url("URL") else panic("URL isn't set")
-  var api = web.Client { site: web.site(url) }
-  token = api.post_json<Session>("/login", json.encode(Login { name, password })).token
-  api.auth = web.bearer_from_secret(copy token, url)
+  var api = web.Client { site: web.site(url), timeout: 1m }
+  if token is some(secret) { api.auth = web.bearer_from_secret(copy secret, url) }
   api
+}
+
+fn log_in(name: Str) -> web.Client {
+  client(client().post_json<Session>("/login", json.encode(Login { name, password })).token)
+}
+
+fn open_voyage(agent: web.Client, number: Str) -> Text {
+  voyage = json.object().put("vessel", "Emma").put("number", number).put("terminal", "T1")
+  agent.post_json<Voyage>("/voyages", voyage.finish()).id
+}
+
+fn upload(by: web.Client, id: Str, kind: Str, name: Str, text: Str, expected: Int = 201) {
+  began = Clock.monotonic()
+  put = web.Request { method: "PUT", body: :bytes("text/plain", text.bytes) }
+  status = by.send("/voyages/{id}/documents/{kind}/{name}", put).status() else panic("no reply")
+  Console.print("{kind} of {text.size} bytes: {status} in {Clock.monotonic() - began}")
+  if status != expected { panic("an upload got the wrong status") }
+}
+
+fn await_totals(agent: web.Client, id: Str, expected: Totals) {
+  began = Clock.monotonic()
+  get = web.Request { max_body: 100 << 20 }
+  while agent.send("/voyages/{id}/report", get).status() == some(409) {
+    if Clock.monotonic() - began > 1m { panic("the voyage wasn't reconciled") }
+    _ = tasks.sleep(100ms)
+  }
+
+  report = agent.request("/voyages/{id}/report", get).body
+  if json.decode<Report>(report).totals != expected { panic("the totals are wrong") }
+  sheet = agent.request("/voyages/{id}/discrepancies.csv", get).body
+  if sheet.count(byte => byte == '\n') != 1 + expected.short + expected.unmanifested {
+    panic("the sheet has the wrong number of lines")
+  }
+
+  Console.print(
+    "report of {report.size} bytes and sheet of {sheet.size} in {Clock.monotonic() - began}"
+  )
+}
+
+// These are as long as such numbers may be.
+fn container(number: Int) -> Text { "MSKU{number.zero_pad(16)}" }
+fn bill(number: Int) -> Text { "MAEU{number.zero_pad(31)}" }
+
+fn sheet_of(header: Str, lines: Int, line: fn(Int) -> Text) -> Text {
+  "{header}\n{List.filled_by(lines, line).join("\n")}\n"
+}
+
+fn amendment_of(steps: [Text]) -> Text { `{"steps":[` + steps.join(",") + "]}" }
+
+fn merge_step(from: Str, into: Str) -> Text {
+  json.object().put("type", "merge").put("bills", [from]).put("into", into).finish()
+}
+
+// The largest report: every container has its own bill and is short, and as many are unmanifested.
+fn upload_widest(agent: web.Client, gate: web.Client) -> Text {
+  id = open_voyage(agent, "widest")
+  goods = "x".repeat(99)  // This brings the file close to 16 MiB.
+  manifest = sheet_of(
+    "bill,container,packages,goods",
+    most,
+    i => "{bill(i)},{container(i)},999999999,{goods}",
+  )
+  upload(agent, id, "manifest", "1", manifest)
+  upload(
+    gate,
+    id,
+    "tally",
+    "1",
+    sheet_of("container,packages", most, i => "{container(most + i)},1"),
+  )
+
+  upload(gate, id, "tally", "2", "container,packages\nC1,1\n", expected: 409)
+  upload(
+    gate,
+    id,
+    "tally",
+    "2",
+    sheet_of("container,packages", 4_000_000, _ => "C,1"),
+    expected: 413,
+  )
+  id
+}
+
+// The longest chain: one bill has every container, and is merged into another again and again.
+fn upload_deepest(agent: web.Client, gate: web.Client) -> Text {
+  id = open_voyage(agent, "deepest")
+  upload(
+    agent,
+    id,
+    "manifest",
+    "1",
+    sheet_of("bill,container,packages", most, i => "B0,{container(i)},1"),
+  )
+  upload(gate, id, "tally", "1", sheet_of("container,packages", most, i => "{container(i)},1"))
+
+  links = most / 2 - 1
+  upload(
+    agent,
+    id,
+    "amendment",
+    "1",
+    amendment_of(List.filled_by(links, i => merge_step("B{i}", "B{i + 1}"))),
+  )
+  upload(agent, id, "amendment", "2", amendment_of([merge_step("B{links}", "B0")]), expected: 409)
+  id
+}
+
+// The largest split: nearly as many containers as the amendments may name.
+fn upload_split(agent: web.Client) -> Text {
+  id = open_voyage(agent, "split")
+  count = most - 2
+  upload(
+    agent,
+    id,
+    "manifest",
+    "1",
+    sheet_of("bill,container,packages", count, i => "A,{container(i)},1"),
+  )
+  containers = json.encode(List.filled_by(count, container))
+  step = `{"type":"split","bill":"A","into":[{"bill":"B","containers":` + containers + "}]}"
+  upload(agent, id, "amendment", "1", amendment_of([step]))
+
+  // This is the most items that fit in an amendment's file.
+  flood =
+    json.object().put("type", "merge").put("bills", List.filled(1_048_000, "B")).put("into", "C")
+  upload(agent, id, "amendment", "2", amendment_of([flood.finish()]), expected: 413)
+  id
 }
 
 fn main() {
   var server = start()
-  agent = json.object().put("name", "ann").put("password", password).put("line", "MAEU")
-  _ = log_in("port").post("/agents", :json(agent.finish()))
+  staff = log_in("port")
+  new_agent = json.object().put("name", "ann").put("password", password).put("line", "MAEU")
+  _ = staff.post("/agents", :json(new_agent.finish()))
+  new_key = json.object().put("label", "gate").put("password", password).finish()
+  gate = client(staff.post_json<IssuedKey>("/terminals/T1/keys", new_key).key)
+  agent = log_in("ann")
 
-  // The account is really on the disk.
+  widest = upload_widest(agent, gate)
+  await_totals(agent, widest, Totals { short: most, unmanifested: most })
+  split = upload_split(agent)
+  deepest = upload_deepest(agent, gate)
+
+  // The uploads are really on the disk, and so is the need to reconcile them.
   _ = exec.stop(server, :kill, 0s)
   server = start()
-  _ = log_in("ann")
+  await_totals(agent, deepest, Totals { matched: most })
+  await_totals(agent, split, Totals { short: most - 2 })
 
   if exec.stop(server, :term, 10s) is not :exited(0) { panic("the server didn't stop cleanly") }
 }
