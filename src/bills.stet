@@ -77,6 +77,7 @@ pub fn Bills.new() -> Bills {
 
 // Opens a manifest's bills. They all have to be new, so that what a bill declared never changes.
 pub fn Bills.declare(edit self, manifest: [Cargo]) {
+  claim identical(@replaced, old @replaced)
   claim if succeeds {
     every measure: Measure {
       total(@open, measure) == total(old @open, measure) + amount(manifest, measure)
@@ -102,9 +103,30 @@ fn Bills.add(edit self, cargo: Cargo) {
   load_onto(edit @open, cargo.original, [cargo])
 }
 
+spec fn has_link(replaced: Map<Text, Replacement>, from: Text, to: Text) -> Bool {
+  replaced.get(from) is some(replacement) and replacement.successors.has(to)
+}
+
+spec fn is_recorded(replaced: Map<Text, Replacement>, step: Step) -> Bool {
+  match step {
+    :split(split) => every part in split.into { has_link(replaced, split.bill, part.bill) }
+    :merge(merge) => every bill in merge.bills { has_link(replaced, bill, merge.into) }
+  }
+}
+
+spec fn keeps_history(earlier: Map<Text, Replacement>, later: Map<Text, Replacement>) -> Bool {
+  every bill, replacement in earlier { later.get(bill) == replacement }
+}
+
 // Takes an amendment's steps in order. If one is refused, those before it stay done.
 pub fn Bills.amend(edit self, steps: [Step]) {
   claim every measure: Measure { total(@open, measure) == total(old @open, measure) }
+  claim keeps_history(old @replaced, @replaced)
+
+  // With the claims on Bills, this means that steps which loop are never accepted.
+  claim if succeeds {
+    every step in steps { is_recorded(@replaced, step) }
+  }
 
   for step in steps {
     match step {
@@ -116,6 +138,8 @@ pub fn Bills.amend(edit self, steps: [Step]) {
 
 fn Bills.merge(edit self, bill: Str, into: Str) {
   claim every measure: Measure { total(@open, measure) == total(old @open, measure) }
+  claim keeps_history(old @replaced, @replaced)
+  claim if succeeds { has_link(@replaced, bill, into) }
 
   @check_replacement(bill, [into])
   load = @open.swap_remove(bill) else panic("the bill was found to be open")
@@ -125,6 +149,8 @@ fn Bills.merge(edit self, bill: Str, into: Str) {
 
 fn Bills.split(edit self, split: Split) {
   claim every measure: Measure { total(@open, measure) == total(old @open, measure) }
+  claim keeps_history(old @replaced, @replaced)
+  claim if succeeds { is_recorded(@replaced, :split(split)) }
 
   successors = split.into.map(part => part.bill)
   @check_replacement(split.bill, successors)
