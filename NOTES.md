@@ -27,3 +27,34 @@
 6. An upload that was acknowledged is kept as it was sent, counts once, and gets reconciled, even
    after a crash.
 7. One shipping line's backlog doesn't keep another's voyage waiting behind it.
+
+## Other rules
+
+- Manifests and amendments take effect in the order that they arrive, and an amendment's steps in the
+  order that they're written. A step on a bill that doesn't exist yet is refused. Tallies may arrive
+  at any time, even before the manifest.
+- A file with any fault is refused whole, and isn't kept: with 400 if it can't be read or lists
+  nothing, and with 409 if it doesn't fit the voyage's bills.
+- A later manifest can add only new bills and new containers.
+- A bill that has been split or merged away can't be amended again, or be given cargo. A bill that's
+  still open can be given more, by a merge or a split.
+- A split names each of its bill's containers exactly once. A split into one part renames the bill.
+- A file's name is up to 100 letters, digits, dots, hyphens and underscores, and is used once for
+  each kind, even if the file is withdrawn. The same file again gets 200, and another gets 409.
+- A withdrawn tally is no longer one of the voyage's tallies, so its containers may become short.
+- A manifest or an amendment can't be withdrawn if the remaining amendments couldn't be followed.
+- Sheets are UTF-8 with commas and a header. Columns may come in any order and case, and others are
+  ignored, up to 200 in all.
+- Container numbers ignore case, spaces and hyphens, and have 1 to 20 letters and digits. The check
+  digit isn't tested. Bill numbers ignore case, start with a letter or a digit, and have up to 35 of
+  those and `- / . _`. A count of packages is 0 to 999,999,999.
+- A container that's on two tally lines, even of one sheet, counts as tallied twice.
+- In the discrepancy sheet, a number that a spreadsheet would change, such as 007, has a ' before it.
+- An agent works for one line. Their uploads stay when they're removed.
+- A line's or a terminal's code is 1 to 16 capital letters and digits. A terminal exists from its
+  first key on.
+- A line can open a vessel's voyage number only once at each terminal, whatever its case.
+- Limits: a sheet may have 16 MiB, and an amendment 4 MiB. For each kind of document, a voyage may
+  have 2,000 files, and 100,000 entries that aren't withdrawn. An entry is a sheet's line, or a bill
+  or container that an amendment names. A line may have 100,000 voyages, and each line and terminal
+  1 GiB of files. Staff make room by deleting voyages.
