@@ -3,6 +3,8 @@
 // Manifests and amendments take effect in the order that they arrived. A bill is *open* until it's
 // split or merged away, and *replaced* from then on. Those still open at the end are the final
 // bills.
+part bill_model
+
 import graph
 
 pub type Packages = Int where 0 <= it <= 999_999_999
@@ -38,6 +40,13 @@ pub type Bills {
   claim every container: Text {
     total(@open, :copies_of(container)) == if @manifested.has(container) { 1 } else { 0 }
   }
+  // So `place_of` accounts for all the cargo.
+  claim every bill: Text, cargo: Cargo {
+    if carries(@open, bill, cargo) { place_of(@open, cargo.container) == Place { bill, cargo } }
+  }
+  claim every container: Text {
+    @manifested.has(container) == (place_of(@open, container) is not none)
+  }
   // A bill that has been replaced holds no cargo.
   claim every bill, _ in @replaced { not @open.has(bill) }
   // No chain of amendments loops, since each link leads to a bill that was replaced later, or not
@@ -71,6 +80,7 @@ pub spec fn total(open: Map<Text, List<Cargo>>, measure: Measure) -> Int {
 
 pub fn Bills.new() -> Bills {
   claim every measure: Measure { total(result.open, measure) == 0 }
+  claim every container: Text { place_of(result.open, container) is none }
 
   Bills {}
 }
@@ -81,6 +91,13 @@ pub fn Bills.declare(edit self, manifest: [Cargo]) {
   claim if succeeds {
     every measure: Measure {
       total(@open, measure) == total(old @open, measure) + amount(manifest, measure)
+    }
+  }
+
+  claim if succeeds {
+    every container: Text {
+      place_of(@open, container)
+        == after_manifest(manifest, container, place_of(old @open, container))
     }
   }
 
@@ -97,6 +114,15 @@ fn Bills.add(edit self, cargo: Cargo) {
       total(@open, measure) == total(old @open, measure) + weight(cargo, measure)
     }
   }
+
+  claim if succeeds {
+    every container: Text {
+      place_of(@open, container)
+        == after_manifest([cargo], container, place_of(old @open, container))
+    }
+  }
+
+  claim succeeds == (place_of(old @open, cargo.container) is none)
 
   if @manifested.has(cargo.container) { fail Refusal.container_repeated(cargo.container) }
   @manifested.add(cargo.container)
@@ -128,18 +154,39 @@ pub fn Bills.amend(edit self, steps: [Step]) {
     every step in steps { is_recorded(@replaced, step) }
   }
 
+  // Each container ends on the bill that the steps name for it, with the packages that it had.
+  claim if succeeds {
+    every container: Text {
+      place_of(@open, container) == after_steps(steps, place_of(old @open, container))
+    }
+  }
+
   for step in steps {
     match step {
       :split(split) => @split(split)
-      :merge(merge) => for bill in merge.bills { @merge(bill, merge.into) }
+      :merge(merge) => @merge(merge)
     }
   }
 }
 
-fn Bills.merge(edit self, bill: Str, into: Str) {
+fn Bills.merge(edit self, merge: Merge) {
+  claim every measure: Measure { total(@open, measure) == total(old @open, measure) }
+  claim keeps_history(old @replaced, @replaced)
+  claim if succeeds { is_recorded(@replaced, :merge(merge)) }
+  claim if succeeds { @follows(old self, :merge(merge)) }
+
+  for at, bill in merge.bills {
+    invariant @follows(old self, :merge(Merge { ..merge, bills: merge.bills[..at] }))
+
+    @merge_bill(bill, merge.into)
+  }
+}
+
+fn Bills.merge_bill(edit self, bill: Str, into: Str) {
   claim every measure: Measure { total(@open, measure) == total(old @open, measure) }
   claim keeps_history(old @replaced, @replaced)
   claim if succeeds { has_link(@replaced, bill, into) }
+  claim if succeeds { @follows(old self, :merge(Merge { bills: [bill], into })) }
 
   @check_replacement(bill, [into])
   load = @open.swap_remove(bill) else panic("the bill was found to be open")
@@ -151,6 +198,7 @@ fn Bills.split(edit self, split: Split) {
   claim every measure: Measure { total(@open, measure) == total(old @open, measure) }
   claim keeps_history(old @replaced, @replaced)
   claim if succeeds { is_recorded(@replaced, :split(split)) }
+  claim if succeeds { @follows(old self, :split(split)) }
 
   successors = split.into.map(part => part.bill)
   @check_replacement(split.bill, successors)
@@ -165,10 +213,25 @@ fn Bills.split(edit self, split: Split) {
       if @open.has(other) { other != split.bill and not @replaced.has(other) }
     }
 
+    invariant every bill: Text, each: Cargo {
+      carries(@open, bill, each)
+        == ((bill != split.bill and carries(old @open, bill, each))
+          or (load[..at].has(each) and successors[part_of[each.container]] == bill))
+    }
+
     load_onto(edit @open, successors[part_of[cargo.container]], [cargo])
   }
 
   @replaced[split.bill] = Replacement { turn: @replaced.size, successors }
+  prove every container: Text {
+    if place_of(old @open, container) is some(from) {
+      after_step(:split(split), from) is some(to) and carries(@open, to.bill, to.cargo)
+    }
+  }
+
+  prove every container: Text {
+    if place_of(@open, container) is some(to) { place_of(old @open, container)?.cargo == to.cargo }
+  }
 }
 
 // Fails unless `bill` may be replaced by `successors`.
@@ -196,10 +259,27 @@ fn Bills.leads_to(self, from: Text, to: Str) -> Bool {
 // Returns each container's position in `parts`. Fails unless they name each of the load's
 // containers once, and no others.
 fn assign_parts(load: [Cargo], parts: [Part]) -> Map<Text, Int> {
+  claim if succeeds {
+    every cargo in load {
+      result.get(cargo.container) is some(at)
+        and parts.find_where(part => part.containers.has(cargo.container)) == at
+    }
+  }
+
   on_bill = Set.of(load.map(cargo => cargo.container))
   var part_of = Map<Text, Int>()
   for position, part in parts {
-    for container in part.containers {
+    invariant every named: Text {
+      part_of.get(named) == parts[..position].find_where(each => each.containers.has(named))
+    }
+
+    for at, container in part.containers {
+      invariant every named: Text {
+        part_of.get(named)
+          == (parts[..position].find_where(each => each.containers.has(named))
+            else if part.containers[..at].has(named) { position } else { none })
+      }
+
       if not on_bill.has(container) { fail Refusal.container_not_on_bill(container) }
       if part_of.has(container) { fail Refusal.container_repeated(container) }
       part_of[container] = position
@@ -220,6 +300,10 @@ fn load_onto(edit open: Map<Text, List<Cargo>>, bill: Str, take added: List<Carg
   }
 
   claim every other: Text { open.has(other) == (other == bill or (old open).has(other)) }
+  claim every other: Text, cargo: Cargo {
+    carries(open, other, cargo)
+      == (carries(old open, other, cargo) or (other == bill and (old added).has(cargo)))
+  }
 
   // Moving the shorter list keeps a long chain of merges from taking quadratic time.
   edit load = open.get_or_insert(bill, [])
