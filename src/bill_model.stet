@@ -55,7 +55,73 @@ pub spec fn after_steps(steps: [Step], place: Place?) -> Place? {
 
 // Whether these are the `earlier` bills after one step.
 spec fn Bills.follows(self, earlier: Bills, step: Step) -> Bool {
-  every container: Text {
+  (every container: Text {
     place_of(@open, container) == after_step(step, place_of(earlier.open, container))
+  })
+    and every bill: Text {
+      @replaced.has(bill) == (replaces(step, bill) or earlier.replaced.has(bill))
+        and @open.has(bill)
+          == (not replaces(step, bill) and (gives_cargo_to(step, bill) or earlier.open.has(bill)))
+    }
+}
+
+// Whether one manifest may be added to these bills: all of its bills and containers are new.
+pub spec fn Bills.allows_manifest(self, manifest: [Cargo]) -> Bool {
+  has_no_repeats(manifest.map(cargo => cargo.container)) and every cargo in manifest {
+    not @open.has(cargo.original)
+      and not @replaced.has(cargo.original)
+      and place_of(@open, cargo.container) is none
+  }
+}
+
+// Whether `step` may be taken on these bills, once the steps in `done` have been.
+pub spec fn Bills.allows_step(self, done: [Step], step: Step) -> Bool {
+  match step {
+    :merge(merge) => has_no_repeats(merge.bills) and every bill in merge.bills {
+      @is_open_after(done, bill) and merge.into != bill and not @is_replaced_after(done, merge.into)
+    }
+    :split(split) => @is_open_after(done, split.bill)
+      and (every part in split.into {
+        part.bill != split.bill and not @is_replaced_after(done, part.bill)
+      })
+      and every container: Text {
+        times_named(split.into, container)
+          == if after_steps(done, place_of(@open, container))?.bill == split.bill { 1 } else { 0 }
+      }
+  }
+}
+
+spec fn Bills.is_open_after(self, done: [Step], bill: Text) -> Bool {
+  last = done.last() else return @open.has(bill)
+  not replaces(last, bill)
+    and (gives_cargo_to(last, bill) or @is_open_after(done[..done.size - 1], bill))
+}
+
+spec fn Bills.is_replaced_after(self, done: [Step], bill: Text) -> Bool {
+  last = done.last() else return @replaced.has(bill)
+  replaces(last, bill) or @is_replaced_after(done[..done.size - 1], bill)
+}
+
+spec fn replaces(step: Step, bill: Text) -> Bool {
+  match step {
+    :merge(merge) => merge.bills.has(bill)
+    :split(split) => split.bill == bill
+  }
+}
+
+spec fn gives_cargo_to(step: Step, bill: Text) -> Bool {
+  match step {
+    :merge(merge) => merge.into == bill and merge.bills.size > 0
+    :split(split) => any part in split.into { part.bill == bill and part.containers.size > 0 }
+  }
+}
+
+spec fn times_named(parts: [Part], container: Text) -> Int {
+  parts.sum(part => part.containers.count_of(container))
+}
+
+spec fn has_no_repeats(names: [Text]) -> Bool {
+  every j in 0..names.size {
+    every i in 0..j { names[i] != names[j] }
   }
 }

@@ -101,6 +101,8 @@ pub fn Bills.declare(edit self, manifest: [Cargo]) {
     }
   }
 
+  claim succeeds == (old self).allows_manifest(manifest)
+
   known = manifest.first_where(cargo => @open.has(cargo.original) or @replaced.has(cargo.original))
   if known is some(cargo) { fail Refusal.bill_exists(cargo.original) }
   for cargo in manifest { @add(cargo) }
@@ -161,7 +163,25 @@ pub fn Bills.amend(edit self, steps: [Step]) {
     }
   }
 
-  for step in steps {
+  // A valid amendment is never refused, and no other is accepted.
+  claim succeeds == every at in 0..steps.size { (old self).allows_step(steps[..at], steps[at]) }
+
+  for at, step in steps {
+    invariant every container: Text {
+      place_of(@open, container) == after_steps(steps[..at], place_of(old @open, container))
+    }
+
+    invariant every bill: Text {
+      @open.has(bill) == (old self).is_open_after(steps[..at], bill)
+    }
+
+    invariant every bill: Text {
+      @replaced.has(bill) == (old self).is_replaced_after(steps[..at], bill)
+    }
+
+    invariant every i in 0..at { (old self).allows_step(steps[..i], steps[i]) }
+
+    prove @allows_step([], step) == (old self).allows_step(steps[..at], step)
     match step {
       :split(split) => @split(split)
       :merge(merge) => @merge(merge)
@@ -174,9 +194,11 @@ fn Bills.merge(edit self, merge: Merge) {
   claim keeps_history(old @replaced, @replaced)
   claim if succeeds { is_recorded(@replaced, :merge(merge)) }
   claim if succeeds { @follows(old self, :merge(merge)) }
+  claim succeeds == (old self).allows_step([], :merge(merge))
 
   for at, bill in merge.bills {
     invariant @follows(old self, :merge(Merge { ..merge, bills: merge.bills[..at] }))
+    invariant (old self).allows_step([], :merge(Merge { ..merge, bills: merge.bills[..at] }))
 
     @merge_bill(bill, merge.into)
   }
@@ -187,6 +209,7 @@ fn Bills.merge_bill(edit self, bill: Str, into: Str) {
   claim keeps_history(old @replaced, @replaced)
   claim if succeeds { has_link(@replaced, bill, into) }
   claim if succeeds { @follows(old self, :merge(Merge { bills: [bill], into })) }
+  claim succeeds == ((old @open).has(bill) and into != bill and not (old @replaced).has(into))
 
   @check_replacement(bill, [into])
   load = @open.swap_remove(bill) else panic("the bill was found to be open")
@@ -199,6 +222,7 @@ fn Bills.split(edit self, split: Split) {
   claim keeps_history(old @replaced, @replaced)
   claim if succeeds { is_recorded(@replaced, :split(split)) }
   claim if succeeds { @follows(old self, :split(split)) }
+  claim succeeds == (old self).allows_step([], :split(split))
 
   successors = split.into.map(part => part.bill)
   @check_replacement(split.bill, successors)
@@ -211,6 +235,12 @@ fn Bills.split(edit self, split: Split) {
 
     invariant every other: Text {
       if @open.has(other) { other != split.bill and not @replaced.has(other) }
+    }
+
+    invariant every other: Text {
+      @open.has(other)
+        == (other != split.bill and (old @open).has(other)
+          or load[..at].any(each => successors[part_of[each.container]] == other))
     }
 
     invariant every bill: Text, each: Cargo {
@@ -231,6 +261,12 @@ fn Bills.split(edit self, split: Split) {
 
   prove every container: Text {
     if place_of(@open, container) is some(to) { place_of(old @open, container)?.cargo == to.cargo }
+  }
+
+  prove every i, part in split.into {
+    if part.containers.size > 0 {
+      part_of.get(part.containers[0]) == i and @open.has(part.bill)
+    }
   }
 }
 
@@ -266,6 +302,19 @@ fn assign_parts(load: [Cargo], parts: [Part]) -> Map<Text, Int> {
     }
   }
 
+  claim if succeeds {
+    every i, part in parts {
+      every container in part.containers {
+        result.get(container) == i and load.any(cargo => cargo.container == container)
+      }
+    }
+  }
+
+  claim succeeds == every container: Text {
+    times_named(parts, container)
+      == if load.any(cargo => cargo.container == container) { 1 } else { 0 }
+  }
+
   on_bill = Set.of(load.map(cargo => cargo.container))
   var part_of = Map<Text, Int>()
   for position, part in parts {
@@ -273,13 +322,27 @@ fn assign_parts(load: [Cargo], parts: [Part]) -> Map<Text, Int> {
       part_of.get(named) == parts[..position].find_where(each => each.containers.has(named))
     }
 
+    invariant every named: Text {
+      times_named(parts[..position], named) == if part_of.has(named) { 1 } else { 0 }
+    }
+
+    invariant every named, _ in part_of { on_bill.has(named) }
+
     for at, container in part.containers {
+      invariant every named: Text {
+        times_named(parts[..position], named) + part.containers[..at].count_of(named)
+          == if part_of.has(named) { 1 } else { 0 }
+      }
+
+      invariant every named, _ in part_of { on_bill.has(named) }
       invariant every named: Text {
         part_of.get(named)
           == (parts[..position].find_where(each => each.containers.has(named))
             else if part.containers[..at].has(named) { position } else { none })
       }
 
+      prove times_named(parts, container)
+        >= times_named(parts[..position], container) + part.containers[..at].count_of(container) + 1
       if not on_bill.has(container) { fail Refusal.container_not_on_bill(container) }
       if part_of.has(container) { fail Refusal.container_repeated(container) }
       part_of[container] = position
