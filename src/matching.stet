@@ -1,6 +1,6 @@
 // Matches tallied containers to a voyage's final bills.
 import json { Json }
-import ./bills { Bills, Cargo, Packages }
+import ./bills { Bills, Cargo, Packages, Place }
 
 // One line of a tally sheet.
 pub data Tallied { container: Text, packages: Packages }
@@ -46,6 +46,26 @@ spec fn is_listed(findings: Findings, container: Text) -> Bool {
   findings.get(container) is some(finding) and finding.listing is not none
 }
 
+// Whether this is just what to report of a container, given its place on the final bills.
+pub spec fn is_finding_for(
+  found: Finding?,
+  container: Text,
+  place: Place?,
+  tallies: [Tallied],
+) -> Bool {
+  times = tallies.count(line => line.container == container)
+  packages = tallies.sum(line => if line.container == container { Int(line.packages) } else { 0 })
+  finding = found else return place is none and times == 0
+  finding.times_tallied == times
+    and finding.packages_tallied == packages
+    and if place is some(on) {
+      finding.listing
+        == Listing { bill: on.bill, original: on.cargo.original, packages: on.cargo.packages }
+    } else {
+      finding.listing is none and times > 0
+    }
+}
+
 // `tallies` has the lines of all of the voyage's tally sheets.
 pub fn reconcile(final: Bills, tallies: [Tallied]) -> Findings {
   // Every tallied container is reported, and every manifested one is reported with its bill.
@@ -66,6 +86,10 @@ pub fn reconcile(final: Bills, tallies: [Tallied]) -> Findings {
     finding.times_tallied == tallies.count(line => line.container == container)
       and finding.packages_tallied
         == tallies.sum(line => if line.container == container { Int(line.packages) } else { 0 })
+  }
+
+  claim every container: Text {
+    is_finding_for(result.get(container), container, bills.place_of(final.open, container), tallies)
   }
 
   // Nobody is told that a container is short when a clerk saw it land, or it was never aboard.

@@ -2,7 +2,6 @@
 import cores
 import error
 import server/rules
-import ./matching
 import ./state { database, Report }
 import ./turns { Job }
 
@@ -18,8 +17,7 @@ fn reconcile_voyage(id: Str) {
   snapshot = database.state()
   pending = snapshot.pending.get(id) else return
   findings = cores.compute(() => {
-    final = snapshot.final_bills(id) catch _ { panic("only bills that can be followed are saved") }
-    Frozen.of(matching.reconcile(final, snapshot.tallies(id)))
+    Frozen.of(snapshot.findings(id) catch _ { panic("only bills that can be followed are saved") })
   }) else fail error.unavailable("the reconciliation was interrupted")
 
   database.change(rules.no_caller(), (state, tx) => {

@@ -1,9 +1,11 @@
 // The stored data, and the rules that every change to it has to pass.
+part state_model
+
 import unicode
 import server/attachments
 import server/saved_state { Tx }
 import server/store
-import ./bills { Bills }
+import ./bills { Bills, Place }
 import ./formats { Contents, Kind }
 import ./matching { Findings, Tallied }
 
@@ -114,11 +116,41 @@ pub fn State.save_report(edit self, id: Str, revision: Str, report: Report) {
   @reports.insert(id, report)
 }
 
+// Reconciles the voyage's documents as they are now.
+pub fn State.findings(self, id: Str) -> Findings {
+  claim if succeeds { is_report_of(result, @contents_of(id)) }
+
+  // A container is called short only if no stored tally of this voyage has it.
+  claim if succeeds {
+    every container, finding in result {
+      if finding.outcome() is :short {
+        every arrival: Text {
+          if @contents.row((id, arrival)) is some(:tally(sheet)) {
+            every line in sheet { line.container != container }
+          }
+        }
+      }
+    }
+  }
+
+  matching.reconcile(@final_bills(id), @tallies(id))
+}
+
 // Follows the voyage's manifests and amendments, in the order that they arrived.
 pub fn State.final_bills(self, id: Str) -> Bills {
+  claim if succeeds {
+    every container: Text {
+      bills.place_of(result.open, container) == place_in(@contents_of(id), container)
+    }
+  }
+
   var final = Bills.new()
-  for row in @contents.all().under(id) {
-    match row.value() {
+  for at, key in @content_keys(id) {
+    invariant every container: Text {
+      bills.place_of(final.open, container) == place_in(@contents_of(id)[..at], container)
+    }
+
+    match @contents_at(key) {
       :manifest(lines) => final.declare(lines)
       :amendment(steps) => final.amend(steps)
       :tally(_) => {}
@@ -129,13 +161,33 @@ pub fn State.final_bills(self, id: Str) -> Bills {
 }
 
 // Returns the lines of all of the voyage's tally sheets.
-pub fn State.tallies(self, id: Str) -> List<Tallied> {
+fn State.tallies(self, id: Str) -> List<Tallied> {
+  claim result == tally_lines(@contents_of(id))
+
   var lines = List<Tallied>()
-  for row in @contents.all().under(id) {
-    if row.value() is :tally(sheet) { lines.extend(sheet) }
+  for at, key in @content_keys(id) {
+    invariant lines == tally_lines(@contents_of(id)[..at])
+
+    if @contents_at(key) is :tally(sheet) { lines.extend(sheet) }
   }
 
   lines
+}
+
+// A proof knows the order of these keys, but not that of a loop over the table's rows.
+fn State.content_keys(self, id: Str) -> List<(Text, Text)> {
+  claim result == @keys_of(id)
+
+  keys = @contents.keys_in(:under(id))
+  prove every key in keys { key.0 == id }
+  prove every key in @keys_of(id) { keys.has(key) }
+  prove keys.strictly_sorted((a, b) => a < b)
+  proof same_members_sorted(keys, @keys_of(id), (a, b) => a < b)
+  keys
+}
+
+fn State.contents_at(self, key: (Text, Text)) -> Contents {
+  @contents.get(key) else panic("the key was just found in this table")
 }
 
 const max_voyages_per_line = 100_000
