@@ -59,8 +59,10 @@ pub spec fn is_finding_for(
   finding.times_tallied == times
     and finding.packages_tallied == packages
     and if place is some(on) {
-      finding.listing
-        == Listing { bill: on.bill, original: on.cargo.original, packages: on.cargo.packages }
+      finding.listing is some(listing)
+        and listing.bill == on.bill
+        and listing.original == on.cargo.original
+        and listing.packages == on.cargo.packages
     } else {
       finding.listing is none and times > 0
     }

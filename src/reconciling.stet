@@ -2,7 +2,7 @@
 import cores
 import error
 import server/rules
-import ./state { database, Report }
+import ./state { database, Reconciled }
 import ./turns { Job }
 
 const workers = 2
@@ -15,12 +15,8 @@ fn waiting_voyages() -> List<Job> {
 
 fn reconcile_voyage(id: Str) {
   snapshot = database.state()
-  pending = snapshot.pending.get(id) else return
-  findings = cores.compute(() => {
-    Frozen.of(snapshot.findings(id) catch _ { panic("only bills that can be followed are saved") })
-  }) else fail error.unavailable("the reconciliation was interrupted")
-
-  database.change(rules.no_caller(), (state, tx) => {
-    state.save_report(id, pending.revision, Report { reconciled_at: tx.now, findings })
-  })
+  if not snapshot.pending.has(id) { return }
+  reconciled = cores.compute(() => Reconciled(snapshot, id))
+    else fail error.unavailable("the reconciliation was interrupted")
+  database.change(rules.no_caller(), (state, tx) => state.save_report(reconciled, tx.now))
 }

@@ -109,11 +109,32 @@ pub fn State.request_report(edit self, edit tx: Tx, id: Str) {
   @pending.put(id, Pending { line: voyage.line, revision: tx.new_id() })
 }
 
-// Drops the report if the voyage has changed, or been deleted, since that revision.
-pub fn State.save_report(edit self, id: Str, revision: Str, report: Report) {
-  if @pending.get(id)?.revision != revision { return }
+// A voyage's findings, with the state that they were worked out from.
+pub type Reconciled { id: Text, snapshot: Frozen<State>, findings: Frozen<Findings> }
+  claim is_report_of(@findings, @snapshot.contents_of(@id))
+
+pub fn Reconciled.new(snapshot: Frozen<State>, id: Str) -> Reconciled {
+  findings = snapshot.findings(id) catch _ { panic("only bills that can be followed are saved") }
+  Reconciled { id, snapshot, findings: Frozen.of(findings) }
+}
+
+// Drops the findings if the voyage has changed, or been deleted, since their snapshot.
+pub fn State.save_report(edit self, reconciled: Reconciled, now: Moment) {
+  Reconciled { id, snapshot, findings } = reconciled
+  pending = @pending.get(id) else return
+  if snapshot.pending.get(id) != pending { return }
+
+  // A proof can't know that a revision is never given twice, so it relies on this test.
+  if not @has_same_contents(snapshot, id) { panic("new contents always get a new revision") }
   @pending.remove(id)
-  @reports.insert(id, report)
+  @reports.insert(id, Report { reconciled_at: now, findings })
+}
+
+fn State.has_same_contents(self, other: State, id: Str) -> Bool {
+  claim if result { identical(@contents_of(id), other.contents_of(id)) }
+
+  keys = @content_keys(id)
+  keys == other.content_keys(id) and keys.all(key => @contents.get(key) == other.contents.get(key))
 }
 
 // Reconciles the voyage's documents as they are now.
@@ -242,5 +263,9 @@ pub State is saved_state.Stored {
       "a change to a voyage's documents discards its report, even one that's under way",
       reports_are_current,
     )
+
+    if not tx.skips_proof {
+      proved require if before.has_true_reports() { after.has_true_reports() }
+    }
   }
 }

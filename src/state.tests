@@ -15,10 +15,6 @@ fn document_with(text: Str) -> Document {
   }
 }
 
-fn empty_report() -> Report {
-  Report { reconciled_at: Moment.epoch(), findings: Frozen.of(Findings()) }
-}
-
 // Ann is an agent of MAEU, whose voyage v has one document, and is waiting for its report.
 fn sample() -> State {
   var state = State {}
@@ -75,9 +71,11 @@ test "a change to a voyage's documents has to request a new report" {
 }
 
 test "a report of an earlier revision is dropped" {
-  var state = sample()
-  state.save_report("v", "r0", empty_report())
+  var state = sample(), tx = saved_state.fake_tx("ann", Moment.epoch(), 0)
+  earlier = Reconciled(Frozen.of(copy state), "v")
+  state.request_report(edit tx, "v")
+  state.save_report(earlier, tx.now)
   expect state.pending.has("v") and not state.reports.has("v")
-  state.save_report("v", "r1", empty_report())
+  state.save_report(Reconciled(Frozen.of(copy state), "v"), tx.now)
   expect state.reports.has("v") and not state.pending.has("v")
 }

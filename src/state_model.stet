@@ -17,6 +17,7 @@ spec fn State.keys_of(self, id: Text) -> [(Text, Text)] {
 
 // All of a voyage's contents and no other's, in the order that they arrived.
 pub spec fn State.contents_of(self, id: Text) -> [Contents] {
+  opaque
   @keys_of(id).map(key => @contents.row(key) else :tally([]))
 }
 
@@ -38,6 +39,7 @@ spec fn tally_lines(documents: [Contents]) -> [Tallied] {
 // Whether the findings have each container that's manifested or tallied, as the documents have it,
 // and no other.
 pub spec fn is_report_of(findings: Findings, documents: [Contents]) -> Bool {
+  opaque
   every container: Text {
     matching.is_finding_for(
       findings.get(container),
@@ -45,5 +47,30 @@ pub spec fn is_report_of(findings: Findings, documents: [Contents]) -> Bool {
       place_in(documents, container),
       tally_lines(documents),
     )
+  }
+}
+
+// A report that's stored is the one for the contents that are stored with it.
+spec fn State.has_true_reports(self) -> Bool {
+  every id: Text {
+    if @reports.row(id) is some(report) { is_report_of(report.findings, @contents_of(id)) }
+  }
+}
+
+pub proof fn new_state_is_valid() { claim State {}.has_true_reports() }
+
+// A voyage's contents depend only on its own rows.
+proof fn same_rows(a: State, b: State, id: Text) {
+  about a.contents_of(id), b.contents_of(id)
+  claim if every arrival: Text {
+    identical(a.contents.row((id, arrival)), b.contents.row((id, arrival)))
+  } {
+    identical(a.contents_of(id), b.contents_of(id))
+  }
+
+  if every arrival: Text {
+    identical(a.contents.row((id, arrival)), b.contents.row((id, arrival)))
+  } {
+    same_members_sorted(a.keys_of(id), b.keys_of(id), (x, y) => x < y)
   }
 }
