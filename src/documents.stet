@@ -129,7 +129,12 @@ fn upload(
 }
 
 fn add_document(edit state: State, id: Str, name: Str, document: Document, contents: Contents) {
+  require contents.kind() == document.kind
+
   kind = document.kind
+
+  // A proof can't know that an id is never given twice, so it relies on this test.
+  if state.has_arrival(id, document.arrival) { panic("each upload gets a new id") }
   state.documents.insert((id, kind.name, name), document)
   state.contents.insert((id, document.arrival), contents)
 

@@ -42,6 +42,14 @@ fn check_size(entries: Int) {
   }
 }
 
+pub fn Contents.kind(self) -> Kind {
+  match self {
+    :manifest(_) => :manifest
+    :amendment(_) => :amendment
+    :tally(_) => :tally
+  }
+}
+
 // A measure of size for quotas: a sheet's lines, or the bills and containers that steps name.
 pub fn Contents.entries(self) -> Int {
   match self {

@@ -102,6 +102,17 @@ pub fn State.remove_voyage(edit self, id: Str) {
   @reports.remove(id)
 }
 
+// Whether one of the voyage's documents has this arrival, even one that's withdrawn.
+pub fn State.has_arrival(self, id: Str, arrival: Str) -> Bool {
+  claim if not result {
+    every key: (Text, Text, Text) {
+      if key.0 == id { @documents.row(key)?.arrival != arrival }
+    }
+  }
+
+  @documents.keys_in(:under(id)).any(key => @documents.get(key)?.arrival == arrival)
+}
+
 // Call this in each change that opens a voyage, or adds or withdraws one of its documents.
 pub fn State.request_report(edit self, edit tx: Tx, id: Str) {
   voyage = @voyages.get(id) else panic("the caller has found the voyage")
@@ -265,7 +276,9 @@ pub State is saved_state.Stored {
     )
 
     if not tx.skips_proof {
-      proved require if before.has_true_reports() { after.has_true_reports() }
+      proved require if before.is_valid() { after.has_true_reports() }
+      proved require if before.is_valid() { after.documents_have_contents() }
+      proved require if before.is_valid() { after.contents_have_one_document() }
     }
   }
 }

@@ -57,7 +57,41 @@ spec fn State.has_true_reports(self) -> Bool {
   }
 }
 
-pub proof fn new_state_is_valid() { claim State {}.has_true_reports() }
+// A document has contents, of its own kind, exactly while it isn't withdrawn.
+spec fn State.documents_have_contents(self) -> Bool {
+  every id: Text, kind: Text, name: Text {
+    if @documents.row((id, kind, name)) is some(document) {
+      document.kind.name == kind and match @contents.row((id, document.arrival)) {
+        some(contents) => document.withdrawn_at is none and contents.kind() == document.kind
+        none => document.withdrawn_at is not none
+      }
+    }
+  }
+}
+
+// Each row of contents belongs to just one document, so an upload counts once.
+spec fn State.contents_have_one_document(self) -> Bool {
+  (every id: Text, arrival: Text {
+    if @contents.row((id, arrival)) is not none {
+      any key: (Text, Text, Text) { key.0 == id and @documents.row(key)?.arrival == arrival }
+    }
+  })
+    and every a: (Text, Text, Text), b: (Text, Text, Text) {
+      if a.0 == b.0
+          and @documents.row(a) is some(first)
+          and @documents.row(b) is some(second)
+          and first.arrival == second.arrival {
+        a == b
+      }
+    }
+}
+
+// What every change keeps true. `State.rules` has that proved for each route and job.
+pub spec fn State.is_valid(self) -> Bool {
+  @has_true_reports() and @documents_have_contents() and @contents_have_one_document()
+}
+
+pub proof fn new_state_is_valid() { claim State {}.is_valid() }
 
 // A voyage's contents depend only on its own rows.
 proof fn same_rows(a: State, b: State, id: Text) {
