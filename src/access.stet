@@ -26,9 +26,9 @@ pub fn party_now(caller: SignedIn<Text>) -> Party {
   party_of(database.state(), database.members(), caller)
 }
 
-// Returns the shipping line that the caller opens voyages for.
-pub fn line_of(state: State, caller: SignedIn<Text>) -> Code {
-  agent = state.agents.get(caller.id) else fail error.forbidden(code: "not_allowed")
+// Returns the shipping line that the user opens voyages for.
+pub fn line_of(state: State, user_id: Str) -> Code {
+  agent = state.agents.get(user_id) else fail error.forbidden(code: "not_allowed")
   agent.line
 }
 

@@ -233,10 +233,11 @@ pub State is saved_state.Stored {
     State { agents, terminals, voyages, documents, contents, pending, reports } = after
 
     by_staff = tx.role >= staff_role
-    tx.guard_rule(
+    kept_agents = tx.keeps_rule(
       "only staff change agents",
       agents.all_changes(before.agents, (_, _, _) => by_staff),
     )
+    proved require kept_agents
     tx.guard_rule(
       "only staff change terminals",
       terminals.all_changes(before.terminals, (_, _, _) => by_staff),
@@ -247,7 +248,8 @@ pub State is saved_state.Stored {
       voyage => voyage.line,
       line => agents.get(tx.user_id)?.line == line,
     )
-    tx.guard_rule("a voyage belongs to the line whose agent opened it", own_line)
+    kept_own_line = tx.keeps_rule("a voyage belongs to the line whose agent opened it", own_line)
+    proved require kept_own_line
 
     within_quota = voyages.all_new_values(
       before.voyages,
@@ -264,7 +266,9 @@ pub State is saved_state.Stored {
       earlier is none or later?.file == earlier?.file or not voyages.has(id)
     })
 
-    tx.guard_rule("an upload is kept as it was sent, as long as its voyage is", files_are_kept)
+    kept_files =
+      tx.keeps_rule("an upload is kept as it was sent, as long as its voyage is", files_are_kept)
+    proved require kept_files
 
     reports_are_current = contents.all_changes(before.contents, ((id, _), _, _) => {
       not reports.has(id) and (pending.get(id) != before.pending.get(id) or not voyages.has(id))
@@ -275,10 +279,14 @@ pub State is saved_state.Stored {
       reports_are_current,
     )
 
+    // These never run. Together they prove that every route and job keeps `is_valid` true.
     if not tx.skips_proof {
-      proved require if before.is_valid() { after.has_true_reports() }
-      proved require if before.is_valid() { after.documents_have_contents() }
-      proved require if before.is_valid() { after.contents_have_one_document() }
+      proved require if before.has_true_reports() { after.has_true_reports() }
+      proved require if before.is_reported_or_waiting() { after.is_reported_or_waiting() }
+      proved require if before.contents_have_one_document() { after.contents_have_one_document() }
+      proved require if before.contents_have_one_document() and before.documents_have_contents() {
+        after.documents_have_contents()
+      }
     }
   }
 }

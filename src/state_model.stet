@@ -86,9 +86,27 @@ spec fn State.contents_have_one_document(self) -> Bool {
     }
 }
 
+// Each voyage either has its report, or is waiting for one in its own line's name.
+spec fn State.is_reported_or_waiting(self) -> Bool {
+  every id: Text {
+    if @voyages.row(id) is some(voyage) {
+      if @reports.row(id) is none {
+        @pending.row(id)?.line == voyage.line
+      } else {
+        @pending.row(id) is none
+      }
+    } else {
+      @pending.row(id) is none and @reports.row(id) is none
+    }
+  }
+}
+
 // What every change keeps true. `State.rules` has that proved for each route and job.
 pub spec fn State.is_valid(self) -> Bool {
-  @has_true_reports() and @documents_have_contents() and @contents_have_one_document()
+  @has_true_reports()
+    and @documents_have_contents()
+    and @contents_have_one_document()
+    and @is_reported_or_waiting()
 }
 
 pub proof fn new_state_is_valid() { claim State {}.is_valid() }

@@ -32,7 +32,7 @@ fn view_of(id: Str, voyage: Voyage) -> VoyageView {
 
 fn open_voyage(caller: SignedIn<Text>, request: Request, new: NewVoyage) -> Response {
   database.write(request, caller, (state, tx) => {
-    line = access.line_of(state, caller)
+    line = access.line_of(state, tx.user_id)
     error.check(
       state.terminals.has(new.terminal),
       "No terminal has that code.",
