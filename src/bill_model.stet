@@ -102,18 +102,26 @@ spec fn Bills.is_replaced_after(self, done: [Step], bill: Text) -> Bool {
   replaces(last, bill) or @is_replaced_after(done[..done.size - 1], bill)
 }
 
-spec fn replaces(step: Step, bill: Text) -> Bool {
+pub spec fn replaces(step: Step, bill: Text) -> Bool {
   match step {
     :merge(merge) => merge.bills.has(bill)
     :split(split) => split.bill == bill
   }
 }
 
-spec fn gives_cargo_to(step: Step, bill: Text) -> Bool {
+pub spec fn gives_cargo_to(step: Step, bill: Text) -> Bool {
   match step {
     :merge(merge) => merge.into == bill and merge.bills.size > 0
     :split(split) => any part in split.into { part.bill == bill and part.containers.size > 0 }
   }
+}
+
+pub spec fn Bills.has_replaced(self, bill: Text) -> Bool { @replaced.has(bill) }
+
+// Whether `later` gives cargo to a bill that `earlier` replaces. Every loop has such a pair of
+// steps, which may be one and the same.
+pub spec fn leads_back(earlier: Step, later: Step) -> Bool {
+  any bill: Text { replaces(earlier, bill) and gives_cargo_to(later, bill) }
 }
 
 spec fn times_named(parts: [Part], container: Text) -> Int {

@@ -156,6 +156,16 @@ pub fn Bills.amend(edit self, steps: [Step]) {
     every step in steps { is_recorded(@replaced, step) }
   }
 
+  // No cargo goes back to a bill that it, or any other cargo, has left.
+  claim if succeeds {
+    every j, later in steps {
+      (every i in 0..=j { not leads_back(steps[i], later) }) and every bill: Text {
+        (if gives_cargo_to(later, bill) { not (old self).has_replaced(bill) })
+          and if replaces(later, bill) { @has_replaced(bill) }
+      }
+    }
+  }
+
   // Each container ends on the bill that the steps name for it, with the packages that it had.
   claim if succeeds {
     every container: Text {

@@ -5,7 +5,7 @@ import unicode
 import server/attachments
 import server/saved_state { Tx }
 import server/store
-import ./bills { Bills, Place }
+import ./bills { Bills, Place, Step }
 import ./formats { Contents, Kind }
 import ./matching { Findings, Tallied }
 
@@ -176,10 +176,25 @@ pub fn State.final_bills(self, id: Str) -> Bills {
     }
   }
 
+  claim if succeeds { @has_no_loop(id) }
+
+  spec documents = @contents_of(id)
   var final = Bills.new()
   for at, key in @content_keys(id) {
     invariant every container: Text {
-      bills.place_of(final.open, container) == place_in(@contents_of(id)[..at], container)
+      bills.place_of(final.open, container) == place_in(documents[..at], container)
+    }
+
+    invariant every done in documents[..at] {
+      every step in steps_of(done) {
+        every bill: Text {
+          if bills.replaces(step, bill) { final.has_replaced(bill) }
+        }
+      }
+    }
+
+    invariant every j in 0..at {
+      every i in 0..=j { only_leads_on(documents[i], documents[j], i == j) }
     }
 
     match @contents_at(key) {
@@ -286,6 +301,10 @@ pub State is saved_state.Stored {
       proved require if before.contents_have_one_document() { after.contents_have_one_document() }
       proved require if before.contents_have_one_document() and before.documents_have_contents() {
         after.documents_have_contents()
+      }
+
+      proved require every id: Text {
+        if before.has_no_loop(id) { after.has_no_loop(id) }
       }
     }
   }

@@ -101,12 +101,36 @@ spec fn State.is_reported_or_waiting(self) -> Bool {
   }
 }
 
+// No step of the voyage's amendments gives cargo to a bill that it or an earlier step replaced.
+pub spec fn State.has_no_loop(self, id: Text) -> Bool {
+  every first: Text, second: Text {
+    if first <= second
+        and @contents.row((id, first)) is some(earlier)
+        and @contents.row((id, second)) is some(later) {
+      only_leads_on(earlier, later, first == second)
+    }
+  }
+}
+
+spec fn only_leads_on(earlier: Contents, later: Contents, is_same_document: Bool) -> Bool {
+  every i, first in steps_of(earlier) {
+    every j, second in steps_of(later) {
+      if i <= j or not is_same_document { not bills.leads_back(first, second) }
+    }
+  }
+}
+
+spec fn steps_of(document: Contents) -> [Step] {
+  if document is :amendment(steps) { steps } else { [] }
+}
+
 // What every change keeps true. `State.rules` has that proved for each route and job.
 pub spec fn State.is_valid(self) -> Bool {
   @has_true_reports()
     and @documents_have_contents()
     and @contents_have_one_document()
     and @is_reported_or_waiting()
+    and every id: Text { @has_no_loop(id) }
 }
 
 pub proof fn new_state_is_valid() { claim State {}.is_valid() }
