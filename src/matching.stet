@@ -25,6 +25,10 @@ pub fn Finding.outcome(self) -> Outcome {
       and @times_tallied != 0
       and (@times_tallied > 1 or @packages_tallied > listing.packages))
 
+  claim if result is :packages_missing {
+    @listing is some(listing) and @packages_tallied < listing.packages
+  }
+
   // No difference in the counts goes unreported.
   claim if result is :matched {
     @listing is some(listing) and listing.packages == @packages_tallied

@@ -7,7 +7,7 @@ import server/sheets
 import server/verbs { Verbs }
 import ./access { Party }
 import ./matching { Finding, Findings, Outcome }
-import ./state { database, Report, State }
+import ./state { database, is_report_of, Report, State }
 
 pub fn add_routes(edit router: http.Router<Text>) {
   router.read("GET /voyages/:id/report", show_report)
@@ -15,6 +15,8 @@ pub fn add_routes(edit router: http.Router<Text>) {
 }
 
 fn current_report(state: State, party: Party, id: Str) -> Report {
+  claim if succeeds and state.is_valid() { is_report_of(result.findings, state.contents_of(id)) }
+
   access.check_may_read(state, party, id, :manifest)
   state.reports.get(id) else fail error.with_retry_after(
     error.conflict("The voyage is being reconciled. Ask again shortly.", code: "reconciling"),
@@ -45,8 +47,32 @@ fn row_of(container: Str, finding: Finding) -> Row {
   }
 }
 
+// Whether the row says just what was found of its container.
+spec fn is_true_row(row: Row, findings: Findings) -> Bool {
+  findings.get(row.container) is some(finding)
+    and row.outcome == finding.outcome()
+    and row.packages_tallied == finding.packages_tallied
+    and row.times_tallied == finding.times_tallied
+    and if finding.listing is some(listing) {
+      row.final_bill == listing.bill
+        and row.original_bill == listing.original
+        and row.packages_declared == Int(listing.packages)
+    } else {
+      row.final_bill is none and row.original_bill is none and row.packages_declared is none
+    }
+}
+
+spec fn times_shown(rows: [Row], container: Text) -> Int {
+  rows.count(row => row.container == container)
+}
+
 // They're in order of bill and then container, with the unmanifested ones first.
 fn sorted_rows(findings: Findings) -> List<Row> {
+  claim every row in result { is_true_row(row, findings) }
+  claim every container: Text {
+    times_shown(result, container) == if findings.has(container) { 1 } else { 0 }
+  }
+
   var rows = findings.map((container, finding) => row_of(container, finding))
   rows.sort_by(row => (row.final_bill else "", row.container[..]))
   rows
@@ -61,10 +87,36 @@ data ReportView is Json {
   unmanifested: List<Row> = [],
 }
 
+spec fn ReportView.rows(self) -> [Row] { @bills.flat_map(bill => bill.containers) + @unmanifested }
+
+spec fn ReportView.times_shown(self, container: Text) -> Int {
+  @bills.sum(bill => times_shown(bill.containers, container))
+    + times_shown(@unmanifested, container)
+}
+
 fn view_of(report: Report) -> ReportView {
+  // Each container that was found is shown once, as it was found, and no other is.
+  claim every row in result.rows() { is_true_row(row, report.findings) }
+  claim every container: Text {
+    result.times_shown(container) == if report.findings.has(container) { 1 } else { 0 }
+  }
+
+  // It's under its final bill, or is unmanifested if it has none.
+  claim every bill in result.bills {
+    every row in bill.containers { row.final_bill == bill.bill }
+  }
+
+  claim every row in result.unmanifested { row.final_bill is none }
+
   totals = Map.of(Outcome.all, outcome => ("{outcome}", 0))
   var view = ReportView { reconciled_at: report.reconciled_at, totals }
-  for row in take sorted_rows(report.findings) {
+  rows = sorted_rows(report.findings)
+  spec all = rows
+  for at, row in take rows {
+    invariant every container: Text {
+      view.times_shown(container) == times_shown(all[..at], container)
+    }
+
     view.totals.increment(row.outcome.name)
     if row.final_bill is some(bill) {
       if view.bills.last()?.bill != bill { view.bills.push(BillView { bill, containers: [] }) }
@@ -77,6 +129,19 @@ fn view_of(report: Report) -> ReportView {
   view
 }
 
+fn discrepancies(findings: Findings) -> List<Row> {
+  // Each container that didn't match is listed once, as it was found, and no other is.
+  claim every row in result { is_true_row(row, findings) }
+  claim every container: Text {
+    differs = findings.get(container) is some(finding) and finding.outcome() is not :matched
+    times_shown(result, container) == if differs { 1 } else { 0 }
+  }
+
+  var rows = sorted_rows(findings)
+  rows.retain(row => row.outcome is not :matched)
+  rows
+}
+
 fn show_report(caller: SignedIn<Text>, request: Request, id: Str) -> http.Response {
   party = access.party_now(caller)
   database.read(request, state => http.json_of(200, view_of(current_report(state, party, id))))
@@ -87,8 +152,7 @@ fn download_discrepancies(caller: SignedIn<Text>, request: Request, id: Str) -> 
   database.read(request, state => {
     var sheet = csv.Writer.for_people(',')
     sheet.write_header<Row>()
-    for row in sorted_rows(current_report(state, party, id).findings) {
-      if row.outcome is :matched { continue }
+    for row in discrepancies(current_report(state, party, id).findings) {
       sheet.write_record(row) catch _ { panic("a row has only text and whole numbers") }
     }
 
