@@ -1,0 +1,68 @@
+// Takes a voyage to each of its limits. The numbers are NOTES.md's, and not the code's constants.
+import tasks
+import server/scenarios
+import ./scenes { Call, manifest, merge, open_call, post_voyage, with_server }
+
+with scenarios
+
+fn tally_of(lines: Int) -> Text { "container,packages\n{"C1,1\n".repeat(lines)}" }
+
+test "a voyage has room for 2,000 files of a kind, withdrawn or not" {
+  set_time_limit(5m)
+  with_server(() => {
+    call = open_call()
+    for name in 1..2_000 {
+      expect call.upload("tally/{name}", tally_of(1)).status() == 201
+    }
+
+    // Of two that arrive together, only one gets the last place.
+    last = tasks.map_index(2, i => call.upload("tally/last-{i}", tally_of(1)).status())
+    expect last.sorted() == [201, 409]
+
+    expect call.withdraw("tally/1").status() == 204
+    expect call.upload("tally/more", tally_of(1)).text_at("error") == "voyage_full"
+    expect call.report().int_at("unmanifested.0.times_tallied") == 1_999
+
+    // A file can still be sent again, and other kinds and voyages have their own room.
+    expect call.upload("tally/2", tally_of(1)).status() == 200
+    expect call.upload("manifest/1", manifest).status() == 201
+    next = Call { ..call, path: "/voyages/{post_voyage(call.agent, "702W", "T1").text_at("id")}" }
+    expect next.upload("tally/1", tally_of(1)).status() == 201
+  })
+}
+
+test "a voyage has room for 100,000 entries of a kind, and a withdrawal frees its own" {
+  set_time_limit(5m)
+  with_server(() => {
+    call = open_call()
+    expect call.upload("tally/large", tally_of(99_998)).status() == 201
+    expect call.upload("tally/three", tally_of(3)).text_at("error") == "voyage_full"
+    expect call.upload("tally/two", tally_of(2)).status() == 201
+    expect call.upload("tally/one", tally_of(1)).text_at("error") == "voyage_full"
+    expect call.upload("manifest/1", manifest).status() == 201
+
+    // Withdrawing a file twice frees its entries once.
+    for _ in 0..2 { expect call.withdraw("tally/two").status() == 204 }
+    expect call.upload("tally/three", tally_of(3)).text_at("error") == "voyage_full"
+    expect call.upload("tally/corrected", tally_of(2)).status() == 201
+    expect call.report().int_at("bills.0.containers.0.times_tallied") == 100_000
+  })
+}
+
+test "a sheet may have 16 MiB, and an amendment 4 MiB" {
+  set_time_limit(5m)
+  with_server(() => {
+    call = open_call()
+    files = [
+      ("manifest", manifest, 16),
+      ("amendment", merge("A", "M"), 4),
+      ("tally", tally_of(1), 16),
+    ]
+    for (kind, text, mebibytes) in files {
+      // Spaces after the last value are ignored.
+      largest = "{text.trim()}".pad_end(mebibytes << 20)
+      expect call.upload("{kind}/1", "{largest} ").status() == 413
+      expect call.upload("{kind}/1", largest).status() == 201
+    }
+  })
+}
