@@ -5,7 +5,7 @@ import streams
 import server/attachments
 import server/http { Request, Response, SignedIn, TextBody }
 import server/verbs { Verbs }
-import ./access
+import ./access { Party }
 import ./bills { Refusal }
 import ./formats { Contents, Kind }
 import ./state { database, Document, FileName, State }
@@ -195,21 +195,22 @@ fn refused(refusal: Refusal) -> error.Error {
 
 data Documents is Json { items: List<DocumentView> }
 
-// They're listed in the order that they arrived.
-fn list_documents(caller: SignedIn<Text>, request: Request, id: Str) -> Documents {
+fn list_documents(caller: SignedIn<Text>, request: Request, id: Str) -> Response {
   party = access.party_now(caller)
-  database.read(request, state => {
-    _ = access.voyage(state, party, id)
-    rows = state.documents.all()
-      .under(id)
-      .to_list()
-      .filter(((_, document)) => party.may_read(document.kind))
-    Documents {
-      items: rows
-        .sorted_by(((_, document)) => document.arrival)
-        .map((((_, _, name), document)) => view_of(name, document)),
-    }
-  })
+  database.read(request, state => list_reply(state, party, id))
+}
+
+// They're listed in the order that they arrived.
+pub fn list_reply(state: State, party: Party, id: Str) -> Response {
+  _ = access.voyage(state, party, id)
+  rows = state.documents.all()
+    .under(id)
+    .to_list()
+    .filter(((_, document)) => party.may_read(document.kind))
+  items = rows
+    .sorted_by(((_, document)) => document.arrival)
+    .map((((_, _, name), document)) => view_of(name, document))
+  http.json_of(200, Documents { items })
 }
 
 fn download(
@@ -221,11 +222,18 @@ fn download(
   name: FileName,
 ) {
   party = access.party_now(caller)
-  file = database.read(request, state => {
-    access.check_may_read(state, party, id, kind)
-    error.found(state.documents.get((id, kind.name, name))).file
-  })
-
+  file = database.read(request, state => file_to_send(state, party, id, kind, name))
   media_type = if kind is :amendment { "application/json" } else { "text/csv; charset=utf-8" }
   attachments.send(request, database.upload_folder(), file, media_type, name, edit out)
+}
+
+pub fn file_to_send(
+  state: State,
+  party: Party,
+  id: Str,
+  kind: Kind,
+  name: Str,
+) -> attachments.File {
+  access.check_may_read(state, party, id, kind)
+  error.found(state.documents.get((id, kind.name, name))).file
 }

@@ -13,6 +13,7 @@ import server/members
 import server/saved_state
 import ./accounts
 import ./documents
+import ./privacy
 import ./reconciling
 import ./reports
 import ./state { database, staff_role }

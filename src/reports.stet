@@ -144,18 +144,25 @@ fn discrepancies(findings: Findings) -> List<Row> {
 
 fn show_report(caller: SignedIn<Text>, request: Request, id: Str) -> http.Response {
   party = access.party_now(caller)
-  database.read(request, state => http.json_of(200, view_of(current_report(state, party, id))))
+  database.read(request, state => report_reply(state, party, id))
+}
+
+pub fn report_reply(state: State, party: Party, id: Str) -> http.Response {
+  http.json_of(200, view_of(current_report(state, party, id)))
 }
 
 fn download_discrepancies(caller: SignedIn<Text>, request: Request, id: Str) -> http.Response {
   party = access.party_now(caller)
-  database.read(request, state => {
-    var sheet = csv.Writer.for_people(',')
-    sheet.write_header<Row>()
-    for row in discrepancies(current_report(state, party, id).findings) {
-      sheet.write_record(row) catch _ { panic("a row has only text and whole numbers") }
-    }
+  database.read(request, state => sheet_reply(state, party, id))
+}
 
-    sheets.download("discrepancies.csv", sheet)
-  })
+pub fn sheet_reply(state: State, party: Party, id: Str) -> http.Response {
+  report = current_report(state, party, id)
+  var sheet = csv.Writer.for_people(',')
+  sheet.write_header<Row>()
+  for row in discrepancies(report.findings) {
+    sheet.write_record(row) catch _ { panic("a row has only text and whole numbers") }
+  }
+
+  sheets.download("discrepancies.csv", sheet)
 }

@@ -3,9 +3,9 @@ import error
 import json { Json }
 import server/http { Created, Reply, Request, Response, SignedIn, Staff }
 import server/verbs { Verbs }
-import ./access
+import ./access { Party }
 import ./paging { Page, Wanted }
-import ./state { Code, database, Title, Voyage }
+import ./state { Code, database, State, Title, Voyage }
 
 pub fn add_routes(edit router: http.Router<Text>) {
   router.write("POST /voyages", open_voyage)
@@ -58,9 +58,13 @@ fn list_voyages(caller: SignedIn<Text>, request: Request, wanted: Wanted) -> Pag
   })
 }
 
-fn show_voyage(caller: SignedIn<Text>, request: Request, id: Str) -> VoyageView {
+fn show_voyage(caller: SignedIn<Text>, request: Request, id: Str) -> Response {
   party = access.party_now(caller)
-  database.read(request, state => view_of(id, access.voyage(state, party, id)))
+  database.read(request, state => voyage_reply(state, party, id))
+}
+
+pub fn voyage_reply(state: State, party: Party, id: Str) -> Response {
+  http.json_of(200, view_of(id, access.voyage(state, party, id)))
 }
 
 fn delete_voyage(staff: Staff<Text>, request: Request, id: Str) -> Response {
