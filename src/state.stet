@@ -2,6 +2,7 @@
 part state_model
 
 import unicode
+import server/api_keys
 import server/attachments
 import server/saved_state { Tx }
 import server/store
@@ -239,6 +240,11 @@ fn State.contents_at(self, key: (Text, Text)) -> Contents {
 
 const max_voyages_per_line = 100_000
 
+// Whether the change is made with one of the terminal's keys.
+fn has_key_of(tx: Tx, terminal: Str) -> Bool {
+  api_keys.list(tx.members, :team(terminal)).any(key => tx.caller_id == "key:{key.id}")
+}
+
 pub State is saved_state.Stored {
   keeps_members = true
   keeps_files = true
@@ -275,6 +281,26 @@ pub State is saved_state.Stored {
       "a line's voyages are limited",
       within_quota,
       message: "Your line has too many voyages. Ask the port's staff to delete old ones.",
+    )
+
+    kept_voyages = tx.keeps_rule(
+      "only staff change or delete a voyage",
+      voyages.all_old_rows(before.voyages, _ => by_staff),
+    )
+    proved require kept_voyages
+
+    by_their_author = documents.all_changes(before.documents, ((id, kind, _), _, _) => {
+      voyage = voyages.get(id) else return by_staff
+      if kind == Kind.tally.name {
+        has_key_of(tx, voyage.terminal)
+      } else {
+        agents.get(tx.user_id)?.line == voyage.line
+      }
+    })
+
+    tx.guard_rule(
+      "a voyage's line writes its paperwork, and its terminal its tallies",
+      by_their_author,
     )
 
     files_are_kept = documents.all_changes(before.documents, ((id, _, _), earlier, later) => {

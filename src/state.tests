@@ -7,7 +7,7 @@ fn voyage_of(line: Code, number: Title = "701E") -> Voyage {
 
 fn document_with(text: Str) -> Document {
   Document {
-    kind: :tally,
+    kind: :manifest,
     arrival: "1",
     file: attachments.fake_file(text),
     entries: 1,
@@ -15,12 +15,14 @@ fn document_with(text: Str) -> Document {
   }
 }
 
-// Ann is an agent of MAEU, whose voyage v has one document, and is waiting for its report.
+// Ann is an agent of MAEU, whose voyage v has one document, and is waiting for its report. Another
+// line has a voyage too.
 fn sample() -> State {
   var state = State {}
   state.agents.insert("ann", Agent { name: "ann", line: "MAEU" })
   state.voyages.insert("v", voyage_of("MAEU"))
-  state.documents.insert(("v", "tally", "1"), document_with("first"))
+  state.voyages.insert("theirs", voyage_of("MSCU", "1"))
+  state.documents.insert(("v", "manifest", "1"), document_with("first"))
   state.pending.insert("v", Pending { line: "MAEU", revision: "r1" })
   state
 }
@@ -53,8 +55,25 @@ test "a line's voyages are limited" {
   expect allowed == (added < max_voyages_per_line)
 }
 
+test "only staff change or delete a voyage" {
+  role = each(0, staff_role)
+  expect is_allowed(role, (state, _) => state.remove_voyage("theirs")) == (role == staff_role)
+  expect is_allowed(role, (state, _) => state.voyages.put("v", Voyage {
+    ..voyage_of("MAEU"),
+    terminal: "T2",
+  })) == (role == staff_role)
+}
+
+// The scenes show that the terminal's keys may write its tallies.
+test "an agent writes only their own line's paperwork, and no tally" {
+  (id, kind) = (each("v", "theirs", "deleted"), each(Kind.all))
+  allowed =
+    is_allowed(0, (state, _) => state.documents.put((id, kind.name, "2"), document_with("new")))
+  expect allowed == (id == "v" and kind is not :tally)
+}
+
 test "an upload is kept as it was sent, as long as its voyage is" {
-  key = ("v", "tally", "1")
+  key = ("v", "manifest", "1")
   expect not is_allowed(0, (state, _) => state.documents.remove(key))
   expect not is_allowed(0, (state, _) => state.documents.put(key, document_with("second")))
   expect is_allowed(staff_role, (state, _) => state.remove_voyage("v"))
