@@ -311,6 +311,11 @@ pub State is saved_state.Stored {
       tx.keeps_rule("an upload is kept as it was sent, as long as its voyage is", files_are_kept)
     proved require kept_files
 
+    never_edited =
+      contents.all_changes(before.contents, (_, earlier, later) => earlier is none or later is none)
+    kept_contents = tx.keeps_rule("what a document says is never edited", never_edited)
+    proved require kept_contents
+
     reports_are_current = contents.all_changes(before.contents, ((id, _), _, _) => {
       not reports.has(id) and (pending.get(id) != before.pending.get(id) or not voyages.has(id))
     })

@@ -23,6 +23,7 @@ fn sample() -> State {
   state.voyages.insert("v", voyage_of("MAEU"))
   state.voyages.insert("theirs", voyage_of("MSCU", "1"))
   state.documents.insert(("v", "manifest", "1"), document_with("first"))
+  state.contents.insert(("v", "1"), :manifest([]))
   state.pending.insert("v", Pending { line: "MAEU", revision: "r1" })
   state
 }
@@ -77,6 +78,17 @@ test "an upload is kept as it was sent, as long as its voyage is" {
   expect not is_allowed(0, (state, _) => state.documents.remove(key))
   expect not is_allowed(0, (state, _) => state.documents.put(key, document_with("second")))
   expect is_allowed(staff_role, (state, _) => state.remove_voyage("v"))
+}
+
+test "what a document says may be withdrawn, but not edited" {
+  is_edited = each(false, true)
+  allowed = is_allowed(0, (state, tx) => {
+    state.contents.remove(("v", "1"))
+    if is_edited { state.contents.put(("v", "1"), :tally([])) }
+    state.request_report(edit tx, "v")
+  })
+
+  expect allowed == not is_edited
 }
 
 test "a change to a voyage's documents has to request a new report" {
