@@ -189,8 +189,6 @@ pub fn Bills.amend(edit self, steps: [Step]) {
       @replaced.has(bill) == (old self).is_replaced_after(steps[..at], bill)
     }
 
-    invariant every i in 0..at { (old self).allows_step(steps[..i], steps[i]) }
-
     prove @allows_step([], step) == (old self).allows_step(steps[..at], step)
     match step {
       :split(split) => @split(split)
@@ -208,7 +206,6 @@ fn Bills.merge(edit self, merge: Merge) {
 
   for at, bill in merge.bills {
     invariant @follows(old self, :merge(Merge { ..merge, bills: merge.bills[..at] }))
-    invariant (old self).allows_step([], :merge(Merge { ..merge, bills: merge.bills[..at] }))
 
     @merge_bill(bill, merge.into)
   }

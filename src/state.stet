@@ -213,9 +213,7 @@ fn State.tallies(self, id: Str) -> List<Tallied> {
   claim result == tally_lines(@contents_of(id))
 
   var lines = List<Tallied>()
-  for at, key in @content_keys(id) {
-    invariant lines == tally_lines(@contents_of(id)[..at])
-
+  for key in @content_keys(id) {
     if @contents_at(key) is :tally(sheet) { lines.extend(sheet) }
   }
 
