@@ -111,7 +111,7 @@ pub fn State.has_arrival(self, id: Str, arrival: Str) -> Bool {
     }
   }
 
-  @documents.keys_in(:under(id)).any(key => @documents.get(key)?.arrival == arrival)
+  @documents.all().under(id).values().any(document => document.arrival == arrival)
 }
 
 // Call this in each change that opens a voyage, or adds or withdraws one of its documents.
