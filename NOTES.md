@@ -27,6 +27,9 @@
 6. An upload that was acknowledged is kept as it was sent, counts once, and gets reconciled, even
    after a crash.
 7. One shipping line's backlog doesn't keep another's voyage waiting behind it.
+8. A report or a sheet is made from all of its voyage's documents that aren't withdrawn, and no
+   others. An amendment moves cargo only to the bills that it names.
+9. A terminal learns nothing of a voyage's manifests and amendments, so its count is independent.
 
 ## Other rules
 
@@ -44,7 +47,7 @@
 - A withdrawn tally is no longer one of the voyage's tallies, so its containers may become short.
 - A manifest or an amendment can't be withdrawn if the remaining amendments couldn't be followed.
 - Sheets are UTF-8 with commas and a header. Columns may come in any order and case, and others are
-  ignored, up to 200 in all.
+  ignored, up to 200 in all. A line has as many cells as the header, unless it's empty.
 - Container numbers ignore case, spaces and hyphens, and have 1 to 20 letters and digits. The check
   digit isn't tested. Bill numbers ignore case, start with a letter or a digit, and have up to 35 of
   those and `- / . _`. A count of packages is 0 to 999,999,999.
@@ -55,6 +58,6 @@
   first key on.
 - A line can open a vessel's voyage number only once at each terminal, whatever its case.
 - Limits: a sheet may have 16 MiB, and an amendment 4 MiB. For each kind of document, a voyage may
-  have 2,000 files, and 100,000 entries that aren't withdrawn. An entry is a sheet's line, or a bill
-  or container that an amendment names. A line may have 100,000 voyages, and each line and terminal
-  1 GiB of files. Staff make room by deleting voyages.
+  have 2,000 files, withdrawn or not, and 100,000 entries in those that aren't withdrawn. An entry
+  is a sheet's line, or a bill or container that an amendment names. A line may have 100,000
+  voyages, and each line and terminal 1 GiB of files. Staff make room by deleting voyages.

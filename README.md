@@ -82,21 +82,63 @@ and the limits.
 
 ## What's proved, and what isn't
 
-**Proved,** for any bills and tally lines (src/bills.stet and src/matching.stet):
-- Splits and merges never change an original bill's count of containers or of packages, and each
-  manifested container is on exactly one final bill.
-- Amendments that loop are never accepted.
-- Every tallied container is reported once: with the final bill that has it, or as unmanifested if
-  none has. Its counts are those of its tally lines.
+The proofs start from what was read out of each file, and end at the rows of the report and the
+sheet. They take the word of Stet's libraries, such as the store, and allow for a request that
+panics and saves nothing.
+
+**Proved of any manifests, amendments and tally lines** (src/bills.stet, src/matching.stet):
+- Splits and merges never change an original bill's count of containers or of packages. Each
+  container ends on exactly one final bill, the one that the steps name, with the packages that were
+  declared for it.
+- Amendments that loop are never accepted. A manifest or an amendment fits the bills if and only if
+  it keeps NOTES.md's rules on bills, which src/bill_model.stet spells out.
+- Every container that's manifested or tallied is reported once, and no other is: with its final
+  bill, or as unmanifested if it has none. Its counts are those of its tally lines.
 - A container is short if and only if it's manifested and no tally line has it.
 
-It's also proved that the check on uploads passes only the voyage's own line for its manifests and
-amendments, and only its own terminal for its tallies (src/access.stet).
+**Proved of the stored data, for every route and background job** (`State.rules`,
+src/state_model.stet):
+- A stored report is the one for all of that voyage's documents that aren't withdrawn, and no
+  others.
+- A document counts exactly while it isn't withdrawn, and counts once. Its file is kept as long as
+  its voyage is, and what was read from it is never edited.
+- No voyage has amendments that loop.
+- A voyage that has no report is listed as waiting, under its own line.
+- A voyage is opened only by an agent of its line. Only staff change or delete one, or change
+  agents.
 
-**Checked on every change to the data:** an upload is never altered or lost while its voyage exists,
-and a change to a voyage's documents discards its report.
+These hold of a store that starts empty. Rows that an earlier version saved aren't examined.
 
-**Only tested:** that a valid amendment is accepted and moves cargo to the bills that it names;
-reading the files, gathering a voyage's lines, and writing the report and the sheet; that each route
-knows its caller and keeps lines apart; recovery from crashes and disk faults; and fair turns.
-test/run.stet runs voyages of the largest size through the built server.
+**Proved of replies** (src/reports.stet, src/privacy.stet, src/access.stet):
+- The report has one row for each container of the stored report, under its final bill or as
+  unmanifested. The sheet has one for each that didn't match. Every row says what was found.
+- Another line or terminal that asks for a voyage, its documents, its report or its sheet gets the
+  same answer as if the voyage didn't exist, and so does the check on its uploads and withdrawals.
+- What a terminal is told when it asks for a manifest, an amendment, the report or the sheet doesn't
+  depend on them.
+- The check on uploads passes only the voyage's own line for its manifests and amendments, and only
+  its own terminal for its tallies.
+
+Those on who sees what trust each handler to pass on its real caller. They leave out the list of
+voyages, a terminal's list of documents, and how long a reply takes.
+
+**Checked at run time:**
+- On every change: only a voyage's line writes its paperwork, and only its terminal's keys its
+  tallies; only staff add terminals; a line has at most 100,000 voyages; and a change to a voyage's
+  documents discards its report, even one that's under way.
+- When a report is saved, its documents are compared with the stored ones, and an upload's id is
+  compared with those of the voyage's other documents. The proofs about stored data rely on both.
+
+**Only tested:**
+- Reading the files, that uploads take effect in the order that they arrived, and that a valid
+  upload or withdrawal is accepted by its route.
+- The report's totals, the order of rows, and writing them as JSON and CSV. src/model.tests compares
+  whole reports and sheets with a plain model, after generated uploads, withdrawals and power
+  losses.
+- That each route knows its caller, and that the lists show nothing that's hidden.
+- That a waiting voyage does get reconciled, even after a crash or a disk fault, and that lines take
+  turns.
+- The limits on a file and on a voyage. test/run.stet runs voyages of the largest size through the
+  built server.
+
+The limit of 1 GiB of files is server/attachments' default, and no test here reaches it.
