@@ -14,6 +14,11 @@ test "a manifest's columns are found by name, and its numbers are normalized" {
     == :manifest([Cargo { container: "MSKU1234565", packages: 12, original: "MAE/1" }])
 }
 
+test "a sheet may have two columns for seals" {
+  expect parse(:tally, "container,seal,seal,packages\nC1,S1,S2,5\n")
+    == :tally([Tallied { container: "C1", packages: 5 }])
+}
+
 test "a tally sheet keeps a container that it lists twice" {
   expect parse(:tally, "container,packages\nc1,0\nC-1,999999999\n") == :tally([
     Tallied { container: "C1", packages: 0 },
