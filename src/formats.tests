@@ -19,6 +19,48 @@ test "a sheet may have two columns for seals" {
     == :tally([Tallied { container: "C1", packages: 5 }])
 }
 
+// A column that nothing reads. The fixed headings make repeats likely.
+type Heading = seal | shouted_seal | space | other(Text)
+data Extra { heading: Heading, cell: Text, position: u8 }
+type Extras = List<Extra> where it.size <= 197
+
+test "other columns never change what a sheet says" (extras: Extras) {
+  var header: List<Text> = ["bill", "container", "packages"], row: List<Text> = ["A", "C1", "5"]
+  for extra in extras {
+    at = extra.position % (header.size + 1)
+    header.insert(at, match extra.heading {
+      :seal => "seal"
+      :shouted_seal => " SEAL"
+      :space => " "
+      :other(text) => "x{text}"
+    })
+
+    row.insert(at, extra.cell)
+  }
+
+  var sheet = csv.Writer.for_programs(',')
+  sheet.write_row(header)
+  sheet.write_row(row)
+  text = sheet.take_text()
+  expect parse(:manifest, text)
+    == :manifest([Cargo { container: "C1", packages: 5, original: "A" }])
+  expect parse(:tally, text) == :tally([Tallied { container: "C1", packages: 5 }])
+}
+
+test "a sheet is refused if it's unclear which cell to read" {
+  twice = each("bill", "Container", " PACKAGES")
+  expect fault_in(:manifest, "bill,container,packages,{twice}\nA,C1,1,2\n")
+    == "Line 1: two columns have the same name."
+  expect fault_in(:tally, "container,packages,seal\n{each("C1,1", "C1,1,2,3", " ")}\n")
+    == "Line 2: a row has a different number of cells than the header."
+}
+
+test "a sheet may have 200 columns" {
+  expect fault_in(:tally, "container,packages{",".repeat(198)}\nC1,1{",".repeat(198)}\n") == "none"
+  expect fault_in(:tally, "container,packages{",".repeat(199)}\nC1,1{",".repeat(199)}\n")
+    == "Line 1: a row has too many cells."
+}
+
 test "a tally sheet keeps a container that it lists twice" {
   expect parse(:tally, "container,packages\nc1,0\nC-1,999999999\n") == :tally([
     Tallied { container: "C1", packages: 0 },
