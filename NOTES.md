@@ -47,7 +47,8 @@
 - A withdrawn tally is no longer one of the voyage's tallies, so its containers may become short.
 - A manifest or an amendment can't be withdrawn if the remaining amendments couldn't be followed.
 - Sheets are UTF-8 with commas and a header. Columns may come in any order and case, and others are
-  ignored, up to 200 in all. A line has as many cells as the header, unless it's empty.
+  ignored, up to 200 in all. Only those that are ignored may share a name. A line has as many cells
+  as the header, unless it's empty.
 - Container numbers ignore case, spaces and hyphens, and have 1 to 20 letters and digits. The check
   digit isn't tested. Bill numbers ignore case, start with a letter or a digit, and have up to 35 of
   those and `- / . _`. A count of packages is 0 to 999,999,999.

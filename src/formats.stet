@@ -82,13 +82,26 @@ fn package_count(written: Str) -> Packages? { Packages.of(try written.trim().to_
 
 type Column = bill | container | packages
 
-fn read_rows<T: Owned>(text: Str, to_line: fn(csv.Reader) -> T fails error.Error) -> List<T> {
-  var lines = List<T>()
+// A line of a sheet. `header` has the positions of the columns with each name.
+type Row { header: read Map<Text, List<Int>>, cells: [Text], line: Int }
+
+// This doesn't use `csv.named_reader`, which refuses a repeated name even if nothing reads it.
+fn read_rows<T: Owned>(text: Str, to_line: fn(Row) -> T fails error.Error) -> List<T> {
+  var lines = List<T>(), rows = csv.reader(text, ',')
+  rows.max_cells = max_columns
   {
-    var rows = csv.named_reader(text, ',', max_cells: max_columns)
-    rows.rename_columns(name => name.trim().lower_ascii())
+    if not rows.next() { return lines }
+    width = rows.row.size
+    var header = Map<Text, List<Int>>()
+    for at, name in rows.row { header.get_or_insert(name.trim().lower_ascii(), []).push(at) }
+
     while rows.next() {
-      if not rows.row.all(written => written.is_blank()) { lines.push(to_line(rows)) }
+      if rows.row.size != width {
+        fail csv.ParseError { line: rows.line, kind: :wrong_cell_count }
+      }
+
+      if rows.row.all(written => written.is_blank()) { continue }
+      lines.push(to_line(Row { header, cells: rows.row, line: rows.line }))
       check_size(lines.size)  // Stop early, since short lines take far more memory than bytes.
     }
   } catch csv.ParseError(fault) {
@@ -98,9 +111,11 @@ fn read_rows<T: Owned>(text: Str, to_line: fn(csv.Reader) -> T fails error.Error
   lines
 }
 
-fn cell<T: Owned>(row: csv.Reader, column: Column, read_value: fn(Str) -> T?) -> T {
-  written = row.get(column.name) else fail bad_file("The header has no column named {column}.")
-  read_value(written) else fail bad_file("Line {row.line}: the {column} cell isn't valid.")
+fn cell<T: Owned>(row: Row, column: Column, read_value: fn(Str) -> T?) -> T {
+  positions =
+    row.header.get(column.name) else fail bad_file("The header has no column named {column}.")
+  [at] = positions else fail bad_file("The header has two columns named {column}.")
+  read_value(row.cells[at]) else fail bad_file("Line {row.line}: the {column} cell isn't valid.")
 }
 
 // An amendment as it's written, before its numbers are checked.

@@ -50,7 +50,7 @@ test "other columns never change what a sheet says" (extras: Extras) {
 test "a sheet is refused if it's unclear which cell to read" {
   twice = each("bill", "Container", " PACKAGES")
   expect fault_in(:manifest, "bill,container,packages,{twice}\nA,C1,1,2\n")
-    == "Line 1: two columns have the same name."
+    == "The header has two columns named {twice.trim().lower_ascii()}."
   expect fault_in(:tally, "container,packages,seal\n{each("C1,1", "C1,1,2,3", " ")}\n")
     == "Line 2: a row has a different number of cells than the header."
 }
