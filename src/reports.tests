@@ -78,3 +78,13 @@ test "the sheet lists each discrepancy, and nothing that matched" {
     ]
   })
 }
+
+test "the sheet marks a bill that a spreadsheet would make into a date" {
+  with_server(() => {
+    call = open_call()
+    _ = call.upload("manifest/1", "bill,container,packages\nMAR2701,MSKU1234565,1\n")
+    _ = call.report()
+    sheet = call.agent.get("{call.path}/discrepancies.csv").body
+    expect csv.rows(sheet, ',')[1][..4] == ["MSKU1234565", "short", "'MAR2701", "'MAR2701"]
+  })
+}
