@@ -1,5 +1,5 @@
 import server/scenarios
-import ./scenes { agent, manifest, merge, open_call, staff, with_server }
+import ./scenes { Call, agent, manifest, merge, open_call, staff, with_server }
 
 with scenarios
 
@@ -86,5 +86,47 @@ test "the sheet marks a bill that a spreadsheet would make into a date" {
     _ = call.report()
     sheet = call.agent.get("{call.path}/discrepancies.csv").body
     expect csv.rows(sheet, ',')[1][..4] == ["MSKU1234565", "short", "'MAR2701", "'MAR2701"]
+  })
+}
+
+// A month's name, in full or cut short, with a day or a year on either side or on both.
+data WrittenDate {
+  month: Int where 0 <= it < 12,
+  letters: Int where 3 <= it <= 9,
+  day: Int where 1 <= it <= 31,
+  year: Int where 0 <= it <= 9_999,
+}
+
+fn WrittenDate.spellings(self, gap: Str) -> List<Text> {
+  names = "JANUARY FEBRUARY MARCH APRIL MAY JUNE JULY AUGUST SEPTEMBER OCTOBER NOVEMBER DECEMBER"
+  month = names.words().list()[@month].first_bytes(@letters)
+  ["{@day}{gap}{month}", "{month}{gap}{@year}", "{@day}{gap}{month}{gap}{@year}"]
+}
+
+// Manifests each container on its bill, and returns each row's container and its two bills.
+fn numbers_in_sheet(call: Call, cargo: [(Text, Text)]) -> List<List<Text>> {
+  lines = cargo.map(((container, bill)) => "{container},{bill},1\n").join("")
+  expect call.upload("manifest/1", "container,bill,packages\n{lines}").status() == 201
+  _ = call.report()
+  rows = csv.rows(call.agent.get("{call.path}/discrepancies.csv").body, ',')
+  rows[1..].map(row => [row[0], row[2], row[3]])
+}
+
+test "no number in the sheet can be taken for a date" (date: WrittenDate) {
+  with_server(() => {
+    (containers, bills) = (date.spellings(""), date.spellings(each("", "-", "/", ".")))
+    cargo = List.filled_by(containers.size, at => (containers[at], bills[at]))
+    expect numbers_in_sheet(open_call(), cargo).sorted()
+      == cargo.map(((container, bill)) => marked([container, bill, bill])).sorted()
+  })
+}
+
+fn marked(numbers: [Text]) -> List<Text> { numbers.map(number => "'{number}") }
+
+// A ' shows in Excel, and spoils a lookup. Some owners' codes begin as a month does.
+test "the sheet leaves a standard container number as it is" {
+  with_server(() => {
+    number = "{each("MSKU", "MARU", "JANU", "AUGU")}0002701"
+    expect numbers_in_sheet(open_call(), [(number, number)]) == [[number, number, number]]
   })
 }
