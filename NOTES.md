@@ -53,7 +53,8 @@
   digit isn't tested. Bill numbers ignore case, start with a letter or a digit, and have up to 35 of
   those and `- / . _`. A count of packages is 0 to 999,999,999.
 - A container that's on two tally lines, even of one sheet, counts as tallied twice.
-- In the discrepancy sheet, a number that a spreadsheet would change, such as 007, has a ' before it.
+- In the discrepancy sheet, a number that a spreadsheet would change, such as 007 or MAR2701, has a '
+  before it. That doesn't cover a month's name in another language, or a time such as 5PM.
 - An agent works for one line. Their uploads stay when they're removed.
 - A line's or a terminal's code is 1 to 16 capital letters and digits. A terminal exists from its
   first key on.

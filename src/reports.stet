@@ -160,9 +160,34 @@ pub fn sheet_reply(state: State, party: Party, id: Str) -> http.Response {
   report = current_report(state, party, id)
   var sheet = csv.Writer.for_people(',')
   sheet.write_header<Row>()
-  for row in discrepancies(report.findings) {
-    sheet.write_record(row) catch _ { panic("a row has only text and whole numbers") }
-  }
-
+  for row in discrepancies(report.findings) { write_row(edit sheet, row) }
   sheets.download("discrepancies.csv", sheet)
+}
+
+// `write_record` gives a whole column one format. But :words misses a date such as MAR2701, and
+// :codes would put a ' before every container's number.
+fn write_row(edit sheet: csv.Writer, row: Row) {
+  words: List<Text> = [
+    row.container,
+    row.outcome.name,
+    row.final_bill else "",
+    row.original_bill else "",
+  ]
+  declared = row.packages_declared.map(count => "{count}") else ""
+  sheet.write_row_with_nulls(
+    words + [declared, "{row.packages_tallied}", "{row.times_tallied}"],
+    nulls: [],
+    kinds: words.map(word => if may_be_date(word) { csv.ColumnFormat.codes } else { :words }),
+  )
+}
+
+const months =
+  "JANUARY FEBRUARY MARCH APRIL MAY JUNE JULY AUGUST SEPTEMBER OCTOBER NOVEMBER DECEMBER"
+
+// Whether its letters begin a month's name, and it has no more digits in a row than a year has.
+fn may_be_date(number: Str) -> Bool {
+  letters = number.bytes.filter(byte => byte.is_letter())
+  letters.size >= 3
+    and months.words().any(month => month.bytes.starts_with(letters))
+    and number.bytes.split_where(byte => not byte.is_digit()).all(digits => digits.size <= 4)
 }
