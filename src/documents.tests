@@ -1,6 +1,8 @@
 import tasks
 import server/scenarios
-import ./scenes { agent, manifest, merge, open_call, staff, terminal, with_server }
+import ./scenes {
+  agent, logged_in, manifest, merge, open_call, post_agent, staff, terminal, with_server,
+}
 
 with scenarios
 
@@ -64,6 +66,25 @@ test "only the line amends its bills, or withdraws its paperwork" {
       expect client.put("{call.path}/documents/amendment/1", merge("A", "M")).status() == status
       expect client.delete("{call.path}/documents/manifest/1").status() == status
     }
+  })
+}
+
+// The access test in main.tests can't try this route, since its new voyages have no manifest.
+test "a stranger or an agent who has left can't amend a line's bills" {
+  with_server(() => {
+    call = open_call()
+    _ = call.upload("manifest/1", manifest)
+    id = post_agent(staff(), "al", "MAEU").text_at("id")
+    leaver = logged_in("al")
+    expect leaver.put("{call.path}/documents/amendment/1", merge("A", "M")).status() == 201
+    expect staff().delete("/agents/{id}").status() == 204
+
+    for client in [leaver, scenarios.anonymous()] {
+      expect client.put("{call.path}/documents/amendment/2", merge("M", "N")).status() == 401
+      expect client.delete("{call.path}/documents/amendment/1").status() == 401
+    }
+
+    expect call.report().text_at("bills.1.bill") == "M"
   })
 }
 
