@@ -14,6 +14,23 @@
   split all need other numbers. To keep A's number in a merge, merge just B into A.
 - **Who makes accounts and keys?** The spec doesn't say. The port's staff do, so that a shipping line
   can't tally its own cargo, or take more turns by signing up twice.
+- **How long are voyages kept?** Until staff delete them, and all of them stay in memory. A line can
+  fill that while it's well inside its quota, and then every line's uploads may get 507. A terminal's
+  quota is shared by all the lines that call there. Old voyages could expire, or move to disk.
+- **May a cell span lines?** It may, as CSV allows for a description of goods. So two ditto marks (")
+  that are typed bare in a remarks column make one cell, and the lines after the first, up to and
+  including the second, aren't counted. Their containers are called short, with no warning.
+  Refusing such cells would stop that, and would also refuse some valid exports.
+- **Is a sheet that's sent again under another name a mistake?** It's counted again, so its
+  containers become over. It could be refused if its bytes are the same.
+- **Should container numbers have to follow ISO 6346?** They don't, so a tally's last line `TOTAL,60`
+  is reported as an unmanifested container.
+- **Should the last report be sent while a new one is made?** It isn't, because of rule 3. So a voyage
+  has no report for as long as its uploads come faster than it's reconciled, which for the largest
+  is several a second.
+- **Does rule 9 cover timing?** It's taken not to. A terminal's list of documents takes longer if the
+  voyage has many manifests and amendments, by about 0.4 ms for 1,000. That shows roughly how many
+  files there are, and nothing of what they say.
 
 ## Rules that must always hold
 
@@ -43,7 +60,8 @@
   still open can be given more, by a merge or a split.
 - A split names each of its bill's containers exactly once. A split into one part renames the bill.
 - A file's name is up to 100 letters, digits, dots, hyphens and underscores, and is used once for
-  each kind, even if the file is withdrawn. The same file again gets 200, and another gets 409.
+  each kind, even if the file is withdrawn. The same file again gets 200, unless it's withdrawn, and
+  anything else gets 409.
 - A withdrawn tally is no longer one of the voyage's tallies, so its containers may become short.
 - A manifest or an amendment can't be withdrawn if the remaining amendments couldn't be followed.
 - Sheets are UTF-8 with commas and a header. Columns may come in any order and case, and others are
@@ -62,4 +80,6 @@
 - Limits: a sheet may have 16 MiB, and an amendment 4 MiB. For each kind of document, a voyage may
   have 2,000 files, withdrawn or not, and 100,000 entries in those that aren't withdrawn. An entry
   is a sheet's line, or a bill or container that an amendment names. A line may have 100,000
-  voyages, and each line and terminal 1 GiB of files. Staff make room by deleting voyages.
+  voyages. Each line and terminal may have 1 GiB of files, and then gets 403 `over_quota`, and
+  100,000 files, and then gets 507 `too_many_files`. Withdrawn files count toward both. Staff make
+  room by deleting voyages.

@@ -11,7 +11,11 @@ sets off a new reconciliation in the background, where shipping lines take turns
     ADMIN_NAME=port ADMIN_PASSWORD='a long password' tmp/main
 
 That makes the first staff account. The server listens on `HOST` and `PORT` (127.0.0.1:8080), and
-keeps its data in the folder `DATA` (data/). Here is one voyage, from start to finish:
+keeps its data in the folder `DATA` (data/). Every voyage is also held in memory, at 300 to 500 bytes
+for each container, until staff delete it. Keep that under half of `STET_MEMORY`, which is the
+machine's memory unless you set it.
+
+Here is one voyage, from start to finish:
 
 ```sh
 api=http://127.0.0.1:8080
@@ -119,8 +123,8 @@ These hold of a store that starts empty. Rows that an earlier version saved aren
 - The check on uploads passes only the voyage's own line for its manifests and amendments, and only
   its own terminal for its tallies.
 
-Those on who sees what trust each handler to pass on its real caller. They leave out the list of
-voyages, a terminal's list of documents, and how long a reply takes.
+The proofs of who sees what take it as given which line or terminal is calling. They leave out the
+list of voyages, a terminal's list of documents, and how long a reply takes.
 
 **Checked at run time:**
 - On every change: only a voyage's line writes its paperwork, and only its terminal's keys its
@@ -131,14 +135,14 @@ voyages, a terminal's list of documents, and how long a reply takes.
 
 **Only tested:**
 - Reading the files, that uploads take effect in the order that they arrived, and that a valid
-  upload or withdrawal is accepted by its route.
-- The report's totals, the order of rows, and writing them as JSON and CSV. src/model.tests compares
-  whole reports and sheets with a plain model, after generated uploads, withdrawals and power
-  losses.
-- That each route knows its caller, and that the lists show nothing that's hidden.
+  upload or withdrawal is accepted and saved.
+- The report's totals, the order of rows, and that the routes send just those rows, as JSON and CSV.
+  src/model.tests compares whole reports and sheets with a plain model, after generated uploads,
+  withdrawals and power losses.
+- Finding which line or terminal a caller acts for, and that the lists show nothing that's hidden.
 - That a waiting voyage does get reconciled, even after a crash or a disk fault, and that lines take
   turns.
 - The limits on a file and on a voyage. test/run.stet runs voyages of the largest size through the
   built server.
 
-The limit of 1 GiB of files is server/attachments' default, and no test here reaches it.
+The quotas of 1 GiB and 100,000 files are server/attachments' defaults, and no test here reaches them.
