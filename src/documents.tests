@@ -1,7 +1,8 @@
 import tasks
 import server/scenarios
 import ./scenes {
-  agent, logged_in, manifest, merge, open_call, post_agent, staff, terminal, with_server,
+  agent, blames_line, logged_in, manifest, merge, open_call, post_agent, staff, terminal,
+  with_server,
 }
 
 with scenarios
@@ -134,6 +135,40 @@ test "a faulty file is refused with the reason" {
       .contains("steps[0].bills")
     expect call.upload("manifest/1", "{manifest}C,C1,1\n").text_at("error") == "container_repeated"
     expect call.agent.get("{call.path}/documents").int_at("items.size") == 0
+  })
+}
+
+test "a tally is refused if a cell spans lines, as it does between two ditto marks" {
+  with_server(() => {
+    call = open_call()
+    _ = call.upload("manifest/1", manifest)
+    header = "container,packages,remarks"
+    expect blames_line(call.upload("tally/h1", "{header}\nC1,10,\"\nC2,20,\nC3,30,\"\n"), 2)
+    expect blames_line(call.upload("tally/h1", "{header}\nC1,10,\"dented\nleft door\"\n"), 2)
+    expect call.file_names() == ["1"]
+
+    quoted = [header, `C1,10,""""`, "C2,20,", `C3,30,"dent, 6"" long"`].join("\n")
+    expect call.upload("tally/h1", quoted).status() == 201
+    expect call.report().int_at("totals.matched") == 3
+  })
+}
+
+test "a manifest's goods may span lines, but not from a ditto mark" {
+  with_server(() => {
+    call = open_call()
+    for dittoed in [
+      "bill,container,packages,goods\nA,C1,10,tea\nA,C2,20,\"\nB,C3,30,\"\n",
+      "bill,goods,container,packages\nA,tea,C1,10\nA,\",C2,20\nB,\",C3,30\n",
+    ] {
+      expect blames_line(call.upload("manifest/1", dittoed), 3)
+    }
+
+    described = "bill,container,packages,goods\nA,C1,10,\"tea\nin chests\"\nB,C3,30,rice\n"
+    expect call.upload("manifest/1", described).status() == 201
+    report = call.report()
+    expect report.int_at("totals.short") == 2
+    expect report.text_at("bills.0.containers.0.container") == "C1"
+    expect report.text_at("bills.1.containers.0.container") == "C3"
   })
 }
 

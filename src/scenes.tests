@@ -62,6 +62,19 @@ pub fn Call.report(self) -> Reply {
   @agent.get("{@path}/report")
 }
 
+// The names of the voyage's files, in the order that they arrived.
+pub fn Call.file_names(self) -> List<Text> {
+  listed = @agent.get("{@path}/documents")
+  List.filled_by(listed.int_at("items.size"), at => listed.text_at("items.{at}.name"))
+}
+
+// Whether the reply refuses a file that can't be read, and names this line of it.
+pub fn blames_line(reply: Reply, line: Int) -> Bool {
+  reply.status() == 400
+    and reply.text_at("error") == "bad_file"
+    and reply.text_at("message").starts_with("Line {line}:")
+}
+
 fn Call.author_of(self, document: Str) -> TestClient {
   if document.starts_with("tally") { @gate } else { @agent }
 }
