@@ -47,6 +47,69 @@ test "other columns never change what a sheet says" (extras: Extras) {
   expect parse(:tally, text) == :tally([Tallied { container: "C1", packages: 5 }])
 }
 
+// A remark as it stands in the file, whether a clerk typed it or a program wrote it.
+table Remark   | written: Str         | is_ditto: Bool {
+  empty        | ""                   | false
+  plain        | "tea"                | false
+  quoted       | `"dent, 6"" long"`   | false
+  quoted_ditto | `""""`               | false
+  comma_first  | `" , dented"`        | false
+  two_lines    | "\"tea\nin chests\"" | false
+  quote_first  | "\"\"\"\ntea\""      | false
+  ditto        | `"`                  | true
+  spaced_ditto | `"  `                | true
+}
+
+// The remarks on either side of a row's other cells. The first row is the header.
+data Remarked { before: Remark, after: Remark, follows_blank_line: Bool }
+type RemarkedRows = List<Remarked> where 2 <= it.size <= 5
+
+test "a sheet counts every row, or is refused at its first stray quote" (
+  rows: RemarkedRows,
+  is_tally: Bool,
+  is_crlf: Bool,
+) {
+  var text = "", stray_lines = List<Int>()
+  for at, row in rows {
+    if row.follows_blank_line { text.add("\n") }
+    cells = if at == 0 { ",bill,container,packages," } else { ",A,C{at},1," }
+    for (remark, rest) in [(row.before, cells), (row.after, "\n")] {
+      if remark.is_ditto or (is_tally and remark.written.contains("\n")) {
+        stray_lines.push(1 + text.count("\n"))
+      }
+
+      text.add("{remark.written}{rest}")
+    }
+  }
+
+  if is_crlf { text = text.replace("\n", "\r\n") }
+  kind: Kind = if is_tally { :tally } else { :manifest }
+  match stray_lines.first() {
+    none => expect parse(kind, text).entries() == rows.size - 1
+    some(line) => expect fault_in(kind, text).starts_with("Line {line}:")
+  }
+}
+
+table Scrap | written: Str {
+  row       | "\nC1,1,"
+  quote     | `"`
+  comma     | ","
+  space     | " "
+  letter    | "x"
+  lf        | "\n"
+  cr        | "\r"
+}
+
+test "whatever a tally has in it, it's refused or each line that isn't blank is counted" (
+  scraps: List<Scrap>,
+) {
+  text = "container,packages,remarks\nC1,1,{scraps.map(scrap => scrap.written).join("")}"
+  if fault_in(:tally, text) != "none" { return }
+  (lines, blank) = (text.replace("\r", "\n").lines(), ascii_set(`", `))
+  expect parse(:tally, text).entries()
+    == lines[1..].count(line => not line.trim_chars(blank).is_empty())
+}
+
 test "a sheet is refused if it's unclear which cell to read" {
   twice = each("bill", "Container", " PACKAGES")
   expect fault_in(:manifest, "bill,container,packages,{twice}\nA,C1,1,2\n")
