@@ -17,10 +17,6 @@
 - **How long are voyages kept?** Until staff delete them, and all of them stay in memory. A line can
   fill that while it's well inside its quota, and then every line's uploads may get 507. A terminal's
   quota is shared by all the lines that call there. Old voyages could expire, or move to disk.
-- **May a cell span lines?** It may, as CSV allows for a description of goods. So two ditto marks (")
-  that are typed bare in a remarks column make one cell, and the lines after the first, up to and
-  including the second, aren't counted. Their containers are called short, with no warning.
-  Refusing such cells would stop that, and would also refuse some valid exports.
 - **Is a sheet that's sent again under another name a mistake?** It's counted again, so its
   containers become over. It could be refused if its bytes are the same.
 - **Should container numbers have to follow ISO 6346?** They don't, so a tally's last line `TOTAL,60`
@@ -47,6 +43,8 @@
 8. A report or a sheet is made from all of its voyage's documents that aren't withdrawn, and no
    others. An amendment moves cargo only to the bills that it names.
 9. A terminal learns nothing of a voyage's manifests and amendments, so its count is independent.
+10. Every line of a newly accepted tally is counted, apart from its header and lines with only blank
+    cells.
 
 ## Other rules
 
@@ -67,6 +65,12 @@
 - Sheets are UTF-8 with commas and a header. Columns may come in any order and case, and others are
   ignored, up to 200 in all. Only those that are ignored may share a name. A line has as many cells
   as the header, unless it's empty.
+- No cell of a tally may span lines. A manifest's may, for a description of goods, unless its opening
+  quote stands alone as a ditto mark does, with at most spaces between it and the next comma or the
+  line's end. Both get 400 `bad_file`, naming the line of the opening quote. Inside quotes, a CR by
+  itself is a line break too.
+- Files that are already stored count as they were read then. One that's sent again is read by
+  today's rules, so it may get 400 though it still counts.
 - Container numbers ignore case, spaces and hyphens, and have 1 to 20 letters and digits. The check
   digit isn't tested. Bill numbers ignore case, start with a letter or a digit, and have up to 35 of
   those and `- / . _`. A count of packages is 0 to 999,999,999.

@@ -19,12 +19,12 @@ const max_columns = 200
 
 pub fn parse(kind: Kind, text: Str) -> Contents {
   contents: Contents = match kind {
-    :manifest => :manifest(read_rows(text, row => Cargo {
+    :manifest => :manifest(read_rows(kind, text, row => Cargo {
       original: cell(row, :bill, bill_number),
       container: cell(row, :container, container_number),
       packages: cell(row, :packages, package_count),
     }))
-    :tally => :tally(read_rows(text, row => Tallied {
+    :tally => :tally(read_rows(kind, text, row => Tallied {
       container: cell(row, :container, container_number),
       packages: cell(row, :packages, package_count),
     }))
@@ -86,16 +86,18 @@ type Column = bill | container | packages
 type Row { header: read Map<Text, List<Int>>, cells: [Text], line: Int }
 
 // This doesn't use `csv.named_reader`, which refuses a repeated name even if nothing reads it.
-fn read_rows<T: Owned>(text: Str, to_line: fn(Row) -> T fails error.Error) -> List<T> {
+fn read_rows<T: Owned>(kind: Kind, text: Str, to_line: fn(Row) -> T fails error.Error) -> List<T> {
   var lines = List<T>(), rows = csv.reader(text, ',')
   rows.max_cells = max_columns
   {
     if not rows.next() { return lines }
+    check_line_breaks(kind, rows.row, rows.line)
     width = rows.row.size
     var header = Map<Text, List<Int>>()
     for at, name in rows.row { header.get_or_insert(name.trim().lower_ascii(), []).push(at) }
 
     while rows.next() {
+      check_line_breaks(kind, rows.row, rows.line)
       if rows.row.size != width {
         fail csv.ParseError { line: rows.line, kind: :wrong_cell_count }
       }
@@ -105,10 +107,41 @@ fn read_rows<T: Owned>(text: Str, to_line: fn(Row) -> T fails error.Error) -> Li
       check_size(lines.size)  // Stop early, since short lines take far more memory than bytes.
     }
   } catch csv.ParseError(fault) {
+    // A stray quote's cell may run on to a later line's quote, and only fail there.
+    if fault.line > rows.line {
+      check_line_breaks(kind, unfinished_row(text, rows.line, fault.line), rows.line)
+    }
+
     fail bad_file("Line {fault.line}: {fault.kind.message()}.")
   }
 
   lines
+}
+
+const line_breaks = ascii_set("\r\n")
+
+// A quote that's typed bare, as a ditto mark is, opens a cell that swallows the lines after it.
+// Only a manifest has a use for such a cell, to describe its goods.
+fn check_line_breaks(kind: Kind, cells: [Text], first_line: Int) {
+  var line = first_line
+  for written in cells {
+    if written.bytes.find_in(line_breaks) is none { continue }
+    check(kind is :manifest, "Line {line}: a quote opens a cell that spans lines.")
+    is_ditto = written[written.bytes.skip(0, " ")] is ',' | '\r' | '\n'
+    check(not is_ditto, "Line {line}: a quote that stands alone opens a cell that spans lines.")
+    line += written.count("\n")
+  }
+}
+
+// Returns the cells of a row that's still inside a quote as `fault_line` begins, up to there.
+fn unfinished_row(text: Str, first_line: Int, fault_line: Int) -> List<Text> {
+  var written = ""
+  for index, line in text.split('\n') {
+    if first_line <= index + 1 < fault_line { written.add("{line}\n") }
+  }
+
+  rows = csv.rows("{written}\"", ',') catch _ { panic("the reader has accepted these lines") }
+  rows[0]
 }
 
 fn cell<T: Owned>(row: Row, column: Column, read_value: fn(Str) -> T?) -> T {

@@ -42,9 +42,19 @@ test "other columns never change what a sheet says" (extras: Extras) {
   sheet.write_row(header)
   sheet.write_row(row)
   text = sheet.take_text()
-  expect parse(:manifest, text)
-    == :manifest([Cargo { container: "C1", packages: 5, original: "A" }])
-  expect parse(:tally, text) == :tally([Tallied { container: "C1", packages: 5 }])
+  spanning = (header + row).map(cell => cell.replace("\r", "\n")).filter(cell => cell.has('\n'))
+  if spanning.any(cell => cell.replace(" ", "")[0] is ',' | '\n') {
+    expect fault_in(:manifest, text).ends_with("spans lines.")
+  } else {
+    expect parse(:manifest, text)
+      == :manifest([Cargo { container: "C1", packages: 5, original: "A" }])
+  }
+
+  if spanning.is_empty() {
+    expect parse(:tally, text) == :tally([Tallied { container: "C1", packages: 5 }])
+  } else {
+    expect fault_in(:tally, text).ends_with("spans lines.")
+  }
 }
 
 // A remark as it stands in the file, whether a clerk typed it or a program wrote it.
@@ -86,6 +96,9 @@ test "a sheet counts every row, or is refused at its first stray quote" (
   kind: Kind = if is_tally { :tally } else { :manifest }
   match stray_lines.first() {
     none => expect parse(kind, text).entries() == rows.size - 1
+    // A mark that's closed on the header's own line spans none, but leaves the sheet no columns.
+    some(_) if rows[0].before.is_ditto and rows[0].after is :ditto | :quote_first =>
+      expect fault_in(kind, text) != "none"
     some(line) => expect fault_in(kind, text).starts_with("Line {line}:")
   }
 }
