@@ -172,6 +172,16 @@ test "a manifest's goods may span lines, but not from a ditto mark" {
   })
 }
 
+test "a tally that ends with a total is refused" {
+  with_server(() => {
+    call = open_call()
+    _ = call.upload("manifest/1", manifest)
+    expect blames_line(call.upload("tally/h1", "{hatch}C2,20\nC3,30\nTOTAL,60\n"), 5)
+    report = call.report()
+    expect report.int_at("totals.short") == 3 and report.int_at("unmanifested.size") == 0
+  })
+}
+
 test "a withdrawn file stays on record, and keeps its name" {
   with_server(() => {
     call = open_call()
