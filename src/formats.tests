@@ -152,6 +152,34 @@ test "a faulty sheet is refused with its line" {
     == "Line 2: the container cell isn't valid."
 }
 
+// Letters of either case, with the spaces and hyphens that a container's number may have.
+data Stroke { letter: Int where 0 <= it < 26, is_capital: Bool, gap: Int where 0 <= it <= 2 }
+type Strokes = List<Stroke> where 1 <= it.size <= 19
+type Digit = Int where 0 <= it <= 9
+
+test "a word is never a sheet's container, though it is with a digit, and in an amendment" (
+  strokes: Strokes,
+  digit: Digit,
+  position: u8,
+) {
+  var pieces = strokes.map(stroke => {
+    letter = u8(stroke.letter) + if stroke.is_capital { 'A' } else { 'a' }
+    "{Char(letter)}{["", " ", "-"][stroke.gap]}"
+  })
+
+  word = pieces.join("")
+  pieces.insert(position % (pieces.size + 1), "{digit}")
+  for kind in [Kind.manifest, Kind.tally] {
+    start = "bill,container,packages\nA,C1,1\n"
+    expect fault_in(kind, "{start}A,{word},1\n") == "Line 3: the container cell isn't valid."
+    expect fault_in(kind, "{start}A,{pieces.join("")},1\n") == "none"
+  }
+
+  // A manifest that's already stored may have such a container, and its bill can still be split.
+  part = json.object().put("bill", "B").put("containers", [word]).finish()
+  expect fault_in_step(`{"type":"split","bill":"A","into":[` + part + "]}") == "none"
+}
+
 test "a sheet needs its columns, valid CSV and a line" {
   expect fault_in(:manifest, "container,packages\nC1,1\n") == "The header has no column named bill."
   expect fault_in(:manifest, "bill,container,packages\n-A,C1,1\n")
