@@ -19,8 +19,6 @@
   quota is shared by all the lines that call there. Old voyages could expire, or move to disk.
 - **Is a sheet that's sent again under another name a mistake?** It's counted again, so its
   containers become over. It could be refused if its bytes are the same.
-- **Should container numbers have to follow ISO 6346?** They don't, so a tally's last line `TOTAL,60`
-  is reported as an unmanifested container.
 - **Should the last report be sent while a new one is made?** It isn't, because of rule 3. So a voyage
   has no report for as long as its uploads come faster than it's reconciled, which for the largest
   is several a second.
@@ -71,9 +69,11 @@
   itself is a line break too.
 - Files that are already stored count as they were read then. One that's sent again is read by
   today's rules, so it may get 400 though it still counts.
-- Container numbers ignore case, spaces and hyphens, and have 1 to 20 letters and digits. The check
-  digit isn't tested. Bill numbers ignore case, start with a letter or a digit, and have up to 35 of
-  those and `- / . _`. A count of packages is 0 to 999,999,999.
+- Container numbers ignore case, spaces and hyphens, and have 1 to 20 letters and digits. In a
+  manifest or a tally, one of those has to be a digit, so a line such as `TOTAL,60` gets 400
+  `bad_file`. They needn't follow ISO 6346, and the check digit isn't tested.
+- Bill numbers ignore case, start with a letter or a digit, and have up to 35 of those and `- / . _`.
+  A count of packages is 0 to 999,999,999.
 - A container that's on two tally lines, even of one sheet, counts as tallied twice.
 - In the discrepancy sheet, a number that a spreadsheet would change, such as 007 or MAR2701, has a '
   before it. That doesn't cover a month's name in another language, or a time such as 5PM.

@@ -21,11 +21,11 @@ pub fn parse(kind: Kind, text: Str) -> Contents {
   contents: Contents = match kind {
     :manifest => :manifest(read_rows(kind, text, row => Cargo {
       original: cell(row, :bill, bill_number),
-      container: cell(row, :container, container_number),
+      container: cell(row, :container, container_in_sheet),
       packages: cell(row, :packages, package_count),
     }))
     :tally => :tally(read_rows(kind, text, row => Tallied {
-      container: cell(row, :container, container_number),
+      container: cell(row, :container, container_in_sheet),
       packages: cell(row, :packages, package_count),
     }))
     :amendment => :amendment(read_amendment(text))
@@ -68,6 +68,12 @@ fn container_number(written: Str) -> Text? {
   number = written.trim().replace(" ", "").replace("-", "").upper_ascii()
   is_valid = 1 <= number.size <= 20 and number.bytes.all(byte => byte is 'A'..='Z' | '0'..='9')
   if is_valid { number } else { none }
+}
+
+// A word, such as TOTAL on a last line, isn't a container. An amendment may still name one that a
+// stored manifest has.
+fn container_in_sheet(written: Str) -> Text? {
+  if written.bytes.any(byte => byte.is_digit()) { container_number(written) } else { none }
 }
 
 fn bill_number(written: Str) -> Text? {

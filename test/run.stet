@@ -116,7 +116,7 @@ fn upload_widest(agent: web.Client, gate: web.Client) -> Text {
     id,
     "tally",
     "2",
-    sheet_of("container,packages", 4_000_000, _ => "C,1"),
+    sheet_of("container,packages", 4_000_000, _ => "7,1"),
     expected: 413,
   )
   id
