@@ -37,6 +37,51 @@ test "a file that's sent again counts once, and can't be overwritten" {
   })
 }
 
+test "a tally that's sent again under another name is refused, until the first is withdrawn" {
+  with_server(() => {
+    call = open_call()
+    _ = call.upload("manifest/1", manifest)
+    expect call.upload("tally/h1", hatch).status() == 201
+    again = call.upload("tally/h2", hatch)
+    expect again.status() == 409 and again.text_at("error") == "duplicate_file"
+    expect again.text_at("message") == "The voyage already has this tally, as h1."
+    expect call.upload("tally/h1", hatch).status() == 200
+    expect call.report().text_at("bills.0.containers.0.outcome") == "matched"
+    expect call.next("702W").upload("tally/h2", hatch).status() == 201
+
+    _ = call.withdraw("tally/h1")
+    expect call.upload("tally/h2", hatch).status() == 201
+    expect call.report().text_at("bills.0.containers.0.outcome") == "matched"
+
+    // The answer for a name that's been used comes first.
+    expect call.upload("tally/h1", hatch).text_at("error") == "name_taken"
+  })
+}
+
+test "tallies that only overlap both count" {
+  with_server(() => {
+    call = open_call()
+    _ = call.upload("manifest/1", manifest)
+    expect call.upload("tally/h1", hatch).status() == 201
+    expect call.upload("tally/h2", "{hatch}C2,20\n").status() == 201
+    report = call.report()
+    expect report.text_at("bills.0.containers.0.outcome") == "over"
+    expect report.int_at("bills.0.containers.0.times_tallied") == 2
+    expect report.int_at("bills.0.containers.0.packages_tallied") == 20
+    expect report.text_at("bills.0.containers.1.outcome") == "matched"
+    expect report.text_at("bills.1.containers.0.outcome") == "short"
+  })
+}
+
+test "of two copies of a tally that arrive together, one is refused" {
+  with_server(() => {
+    call = open_call()
+    statuses =
+      simulate(only: [], () => tasks.map_index(2, i => call.upload("tally/h{i}", hatch).status()))
+    expect statuses.sorted() == [201, 409]
+  })
+}
+
 test "only the line writes its paperwork, and only the terminal its tallies" {
   with_server(() => {
     call = open_call()

@@ -47,6 +47,11 @@ pub fn open_call() -> Call {
   Call { agent: ann, gate, path: "/voyages/{post_voyage(ann, "701E", "T1").text_at("id")}" }
 }
 
+// Opens another voyage of the same line, at T1.
+pub fn Call.next(self, number: Str) -> Call {
+  Call { ..self, path: "/voyages/{post_voyage(@agent, number, "T1").text_at("id")}" }
+}
+
 // Uploads a document such as "tally/1", as whoever may.
 pub fn Call.upload(self, document: Str, text: Str) -> Reply {
   @author_of(document).put("{@path}/documents/{document}", text, :text)
