@@ -1,22 +1,25 @@
 // Takes a voyage to each of its limits. The numbers are NOTES.md's, and not the code's constants.
 import tasks
 import server/scenarios
-import ./scenes { Call, manifest, merge, open_call, post_voyage, with_server }
+import ./scenes { manifest, merge, open_call, with_server }
 
 with scenarios
 
-fn tally_of(lines: Int) -> Text { "container,packages\n{"C1,1\n".repeat(lines)}" }
+// Sheets with different numbers have different bytes.
+fn tally_of(lines: Int, number: Int = 0) -> Text {
+  "container,packages,sheet {number}\n{"C1,1,\n".repeat(lines)}"
+}
 
 test "a voyage has room for 2,000 files of a kind, withdrawn or not" {
   set_time_limit(5m)
   with_server(() => {
     call = open_call()
     for name in 1..2_000 {
-      expect call.upload("tally/{name}", tally_of(1)).status() == 201
+      expect call.upload("tally/{name}", tally_of(1, name)).status() == 201
     }
 
     // Of two that arrive together, only one gets the last place.
-    last = tasks.map_index(2, i => call.upload("tally/last-{i}", tally_of(1)).status())
+    last = tasks.map_index(2, i => call.upload("tally/last-{i}", tally_of(1, 2_000 + i)).status())
     expect last.sorted() == [201, 409]
 
     expect call.withdraw("tally/1").status() == 204
@@ -24,10 +27,9 @@ test "a voyage has room for 2,000 files of a kind, withdrawn or not" {
     expect call.report().int_at("unmanifested.0.times_tallied") == 1_999
 
     // A file can still be sent again, and other kinds and voyages have their own room.
-    expect call.upload("tally/2", tally_of(1)).status() == 200
+    expect call.upload("tally/2", tally_of(1, 2)).status() == 200
     expect call.upload("manifest/1", manifest).status() == 201
-    next = Call { ..call, path: "/voyages/{post_voyage(call.agent, "702W", "T1").text_at("id")}" }
-    expect next.upload("tally/1", tally_of(1)).status() == 201
+    expect call.next("702W").upload("tally/1", tally_of(1)).status() == 201
   })
 }
 

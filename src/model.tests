@@ -17,7 +17,15 @@ data Line { bill: Bill, box: Box, packages: Count }
 // A split gives its first container to one bill and the rest to another.
 data Move { from: Box, is_split: Bool, first_to: Bill, rest_to: Bill }
 
-type Action = declare(Few<Line>) | amend(Move) | tally(Few<Line>) | withdraw(u8) | lose_power
+// `repeat` sends an earlier file under a new name, even if it was withdrawn or for the other
+// voyage.
+type Action =
+  | declare(Few<Line>)
+  | amend(Move)
+  | tally(Few<Line>)
+  | repeat(u8)
+  | withdraw(u8)
+  | lose_power
 
 data Turn { is_other_voyage: Bool, action: Action }
 type Turns = List<Turn> where it.size <= 12
@@ -101,6 +109,12 @@ fn step_for(move: Move, held: [Held]) -> Step {
   :split(Split { bill, into })
 }
 
+table Paper.kind(self) -> Str {
+  :manifest(_)  => "manifest"
+  :amendment(_) => "amendment"
+  :tally(_)     => "tally"
+}
+
 fn Paper.text(self) -> Text {
   match self {
     :amendment(step) => json.object().put("steps", [step]).finish()
@@ -181,14 +195,12 @@ fn sheet_line(row: Row) -> Text {
 }
 
 // Takes the action on the server, and on the model's list of files that aren't withdrawn.
-fn act(call: Call, edit files: List<File>, action: Action, name: Int) {
-  new = match action {
-    :declare(lines) => File { path: "manifest/{name}", paper: :manifest(lines) }
-    :tally(lines) => File { path: "tally/{name}", paper: :tally(lines) }
-    :amend(move) => File {
-      path: "amendment/{name}",
-      paper: :amendment(step_for(move, follow(files) else [])),
-    }
+fn act(call: Call, edit files: List<File>, edit sent: List<Paper>, action: Action, name: Int) {
+  paper: Paper = match action {
+    :declare(lines) => :manifest(lines)
+    :tally(lines) => :tally(lines)
+    :amend(move) => :amendment(step_for(move, follow(files) else []))
+    :repeat(choice) => sent[sent.size - 1 - choice % sent.size]
     :withdraw(choice) => return withdraw(call, edit files, choice)
     :lose_power => {
       power_loss()
@@ -196,8 +208,11 @@ fn act(call: Call, edit files: List<File>, action: Action, name: Int) {
     }
   }
 
-  is_valid = follow(files + [new]) is not none
-  expect call.upload(new.path, new.paper.text()).status() == if is_valid { 201 } else { 409 }
+  sent.push(paper)
+  new = File { path: "{paper.kind()}/{name}", paper }
+  is_copy = paper is :tally(_) and files.any(file => file.paper == paper)
+  is_valid = not is_copy and follow(files + [new]) is not none
+  expect call.upload(new.path, paper.text()).status() == if is_valid { 201 } else { 409 }
   if is_valid { files.push(new) }
 }
 
@@ -222,13 +237,15 @@ test "each voyage's report and sheet agree with a plain model" (first: Few<Line>
     }
 
     calls = [ours, theirs]
-    var files = [List<File>(), List<File>()]
-    for at in 0..2 { act(calls[at], edit files[at], :declare(first), 99) }
+    var files = [List<File>(), List<File>()], sent = List<Paper>()
+    for at in 0..2 {
+      act(calls[at], edit files[at], edit sent, :declare(first), 99)
+    }
 
     for count, turn in turns {
       // Names go down, so that their order isn't the order of arrival.
       at = if turn.is_other_voyage { 1 } else { 0 }
-      act(calls[at], edit files[at], turn.action, 98 - count)
+      act(calls[at], edit files[at], edit sent, turn.action, 98 - count)
       for each in 0..2 { check_reports(calls[each], files[each]) }
     }
   })

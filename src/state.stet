@@ -67,6 +67,20 @@ pub data Document {
   withdrawn_at: Moment? = none,
 }
 
+// These have only the documents that aren't withdrawn.
+pub data DocumentIndexes {
+  tally_bytes: store.Index<(Text, Text)>,  // by voyage and hash
+}
+
+pub DocumentIndexes is store.Indexes<(Text, Text, Text), Document> {
+  fn add_keys(edit self, key: (Text, Text, Text), document: Document) {
+    if document.withdrawn_at is not none { return }
+
+    // This isn't unique, since copies that are already stored still count.
+    if document.kind is :tally { @tally_bytes.add((key.0, document.file.sha256)) }
+  }
+}
+
 // A voyage that's waiting to be reconciled. It gets a new `revision` whenever its documents change.
 pub data Pending { line: Text, revision: Text }
 
@@ -78,7 +92,8 @@ pub type State {
   pub voyages: store.Table<Text, Voyage, store.InMemory, VoyageIndexes> = store.Table(),
 
   // By voyage, kind and name.
-  pub documents: store.Table<(Text, Text, Text), Document> = store.Table(),
+  pub documents: store.Table<(Text, Text, Text), Document, store.InMemory, DocumentIndexes> =
+    store.Table(),
 
   // What each document says, by voyage and arrival. One that's withdrawn has no row here.
   pub contents: store.Table<(Text, Text), Contents> = store.Table(),
@@ -286,6 +301,16 @@ pub State is saved_state.Stored {
       voyages.all_old_rows(before.voyages, _ => by_staff),
     )
     proved require kept_voyages
+
+    not_copies = documents.all_changes(before.documents, ((id, _, _), earlier, later) => {
+      added = later else return true
+      earlier is not none
+        or added.kind is not :tally
+        or documents.count_by(it => it.tally_bytes, (id, added.file.sha256)) <= 1
+    })
+
+    kept_single = tx.keeps_rule("a new tally isn't a copy of one that counts", not_copies)
+    proved require kept_single
 
     by_their_author = documents.all_changes(before.documents, ((id, kind, _), _, _) => {
       voyage = voyages.get(id) else return by_staff

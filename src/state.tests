@@ -80,6 +80,29 @@ test "an upload is kept as it was sent, as long as its voyage is" {
   expect is_allowed(staff_role, (state, _) => state.remove_voyage("v"))
 }
 
+// Voyage v has three copies of one tally, as an earlier version may have left it. No fake change
+// has a terminal's key, so this looks for the rule by its name.
+fn adds_a_copy(id: Str, name: Str, document: Document) -> Bool {
+  var before = sample(), tx = saved_state.fake_tx("ann", Moment.epoch(), 0)
+  for stored in 1..=3 {
+    before.documents.insert(("v", "tally", "{stored}"), tally_with("same"))
+  }
+
+  var after = copy before
+  after.documents.put((id, "tally", name), document)
+  saved_state.run_rules(before, after, edit tx)
+  tx.broken_rule?.text() == "a new tally isn't a copy of one that counts"
+}
+
+fn tally_with(text: Str) -> Document { Document { ..document_with(text), kind: :tally } }
+
+test "a new tally isn't a copy of one that counts, but stored copies can be withdrawn" {
+  expect adds_a_copy("v", "4", tally_with("same"))
+  expect not adds_a_copy("v", "4", tally_with("other"))
+  expect not adds_a_copy("theirs", "4", tally_with("same"))
+  expect not adds_a_copy("v", "3", Document { ..tally_with("same"), withdrawn_at: Moment.epoch() })
+}
+
 test "what a document says may be withdrawn, but not edited" {
   is_edited = each(false, true)
   allowed = is_allowed(0, (state, tx) => {
