@@ -17,8 +17,6 @@
 - **How long are voyages kept?** Until staff delete them, and all of them stay in memory. A line can
   fill that while it's well inside its quota, and then every line's uploads may get 507. A terminal's
   quota is shared by all the lines that call there. Old voyages could expire, or move to disk.
-- **Is a sheet that's sent again under another name a mistake?** It's counted again, so its
-  containers become over. It could be refused if its bytes are the same.
 - **Should the last report be sent while a new one is made?** It isn't, because of rule 3. So a voyage
   has no report for as long as its uploads come faster than it's reconciled, which for the largest
   is several a second.
@@ -58,6 +56,8 @@
 - A file's name is up to 100 letters, digits, dots, hyphens and underscores, and is used once for
   each kind, even if the file is withdrawn. The same file again gets 200, unless it's withdrawn, and
   anything else gets 409.
+- A tally under a new name gets 409 `duplicate_file` if its bytes equal those of another tally of the
+  voyage that isn't withdrawn. The message names that file. This comes before `voyage_full`.
 - A withdrawn tally is no longer one of the voyage's tallies, so its containers may become short.
 - A manifest or an amendment can't be withdrawn if the remaining amendments couldn't be followed.
 - Sheets are UTF-8 with commas and a header. Columns may come in any order and case, and others are
@@ -67,8 +67,8 @@
   quote stands alone as a ditto mark does, with at most spaces between it and the next comma or the
   line's end. Both get 400 `bad_file`, naming the line of the opening quote. Inside quotes, a CR by
   itself is a line break too.
-- Files that are already stored count as they were read then. One that's sent again is read by
-  today's rules, so it may get 400 though it still counts.
+- Files that are already stored count as they were read then, even copies of one tally. One that's
+  sent again is read by today's rules, so it may get 400 though it still counts.
 - Container numbers ignore case, spaces and hyphens, and have 1 to 20 letters and digits. In a
   manifest or a tally, one of those has to be a digit, so a line such as `TOTAL,60` gets 400
   `bad_file`. They needn't follow ISO 6346, and the check digit isn't tested.

@@ -84,6 +84,10 @@ again, usually within a second. An error is `{"error": code, "message": text}`. 
 voyages take `limit`, and `from`, which is the previous page's `next`. NOTES.md has the finer rules
 and the limits.
 
+A tally that's sent again under another name gets 409 `duplicate_file`. Only identical bytes are
+caught. If the sheet is exported afresh, with so much as another line ending, it counts again and
+its containers become over, until one of the two is withdrawn.
+
 ## What's proved, and what isn't
 
 The proofs start from what was read out of each file, and end at the rows of the report and the
@@ -106,6 +110,7 @@ src/state_model.stet):
   others.
 - A document counts exactly while it isn't withdrawn, and counts once. Its file is kept as long as
   its voyage is, and what was read from it is never edited.
+- A tally is never added while another with the same SHA-256 hash counts for its voyage.
 - No voyage has amendments that loop.
 - A voyage that has no report is listed as waiting, under its own line.
 - A voyage is opened only by an agent of its line. Only staff change or delete one, or change

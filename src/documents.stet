@@ -132,6 +132,7 @@ fn add_document(edit state: State, id: Str, name: Str, document: Document, conte
   require contents.kind() == document.kind
 
   kind = document.kind
+  if kind is :tally { check_not_a_copy(state, id, document.file) }
 
   // A proof can't know that an id is never given twice, so it relies on this test.
   if state.has_arrival(id, document.arrival) { panic("each upload gets a new id") }
@@ -146,6 +147,17 @@ fn add_document(edit state: State, id: Str, name: Str, document: Document, conte
   }
 
   if kind is not :tally { check_bills(state, id) }
+}
+
+// A copy would make all of its containers over. Copied paperwork never fits the bills.
+fn check_not_a_copy(state: State, id: Str, file: attachments.File) {
+  copies = state.documents.all_with_key(it => it.tally_bytes, (id, file.sha256)).keys()
+  (_, _, name) = copies.first() else return
+  fail error.with_sentence(
+    error.conflict(code: "duplicate_file"),
+    `The voyage already has this tally, as {name}.`,
+    [("name", name)],
+  )
 }
 
 // The file stays on record, but no longer counts. That's how a mistake is corrected.
