@@ -52,6 +52,9 @@ pub fn Call.next(self, number: Str) -> Call {
   Call { ..self, path: "/voyages/{post_voyage(@agent, number, "T1").text_at("id")}" }
 }
 
+// Opens a voyage of another line at T1, with a new agent.
+pub fn Call.rival(self) -> Call { Call { ..self, agent: agent("cy", "CMDU") }.next("701E") }
+
 // Uploads a document such as "tally/1", as whoever may.
 pub fn Call.upload(self, document: Str, text: Str) -> Reply {
   @author_of(document).put("{@path}/documents/{document}", text, :text)
