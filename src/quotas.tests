@@ -2,7 +2,7 @@
 import tasks
 import server/scenarios { Reply, start }
 import ./main
-import ./scenes { merge, open_call, with_server }
+import ./scenes { Call, merge, open_call, staff, with_server }
 
 with scenarios
 
@@ -67,5 +67,103 @@ test "the server doesn't start unless LINE_ENTRIES is a positive whole number" {
   scenarios.run(main.main, autostart: false, () => {
     ended = scenarios.run_command("LINE_ENTRIES={value}")
     expect ended.exit_code == 2 and ended.stderr.contains("LINE_ENTRIES")
+  })
+}
+
+// A plain model of the limit, written from NOTES.md. Voyages 0 and 1 are one line's, and 2 and 3
+// another's.
+type Lines = Int where 1 <= it <= 4
+type Limit = Int where 1 <= it <= 9
+type Action = declare(Lines) | amend | tally(Lines) | resend | withdraw | delete | restart(Limit)
+data Turn { voyage: Int where 0 <= it < 4, action: Action, choice: u8 }
+type Turns = List<Turn> where it.size <= 20
+
+// A file that counts. A manifest `offers` its first bill, and an amendment `merges` it.
+data File { path: Text, text: Text, entries: Int, offers: Text? = none, merges: Text? = none }
+
+type Port { calls: List<Call>, files: [List<File>; 4], limit: Int }
+
+fn Port.upload(edit self, voyage: Int, file: File) {
+  held = (@files[voyage / 2 * 2] + @files[voyage / 2 * 2 + 1]).sum(each => each.entries)
+  (call, names) = (@calls[voyage], @calls[voyage].file_names())
+  reply = call.upload(file.path, file.text)
+  if file.entries > 0 and held + file.entries > @limit {
+    expect is_over_quota(reply) and call.file_names() == names
+  } else {
+    expect reply.status() == 201
+    @files[voyage].push(file)
+  }
+}
+
+// `number` is new for each turn, so no two files have the same name, bills or containers.
+fn Port.play(edit self, turn: Turn, number: Int) {
+  (at, call, files) = (turn.voyage, @calls[turn.voyage], @files[turn.voyage])
+  open_bills =
+    files.filter_map(file => file.offers).filter(bill => files.all(file => file.merges != bill))
+  match turn.action {
+    :declare(lines) => @upload(at, File {
+      path: "manifest/{number}",
+      text: sheet_of(lines, number),
+      entries: lines,
+      offers: "B{number}",
+    })
+    :tally(lines) =>
+      @upload(at, File { path: "tally/{number}", text: sheet_of(lines, number), entries: 0 })
+    :amend => {
+      (path, bill) = ("amendment/{number}", open_bills.first() else "X")
+      text = merge(bill, "M{number}")
+      if open_bills.is_empty() {
+        expect call.upload(path, text).text_at("error") == "unknown_bill"
+      } else {
+        @upload(at, File { path, text, entries: 2, merges: bill })
+      }
+    }
+    :resend => if not files.is_empty() {
+      file = files[turn.choice % files.size]
+      expect call.upload(file.path, file.text).status() == 200
+    }
+    :withdraw => if not files.is_empty() {
+      file = files[turn.choice % files.size]
+      is_needed = file.offers is some(bill) and not open_bills.has(bill)
+      expect call.withdraw(file.path).status() == if is_needed { 409 } else { 204 }
+      if not is_needed { @files[at].retain(each => each != file) }
+    }
+    :delete => {
+      expect staff().delete(call.path).status() == 204
+      @calls[at] = call.next("{number}")
+      @files[at].clear()
+    }
+    :restart(limit) => {
+      restart_with_limit(limit)
+      @limit = limit
+    }
+  }
+}
+
+test "an upload is refused just when it would take its own line past the limit" (
+  limit: Limit,
+  turns: Turns,
+) {
+  set_time_limit(5m)
+  with_server(() => {
+    restart_with_limit(limit)
+    ours = open_call()
+    theirs = ours.rival()
+    var port = Port {
+      calls: [ours, ours.next("702W"), theirs, theirs.next("702W")],
+      files: [[], [], [], []],
+      limit,
+    }
+
+    for count, turn in turns { port.play(turn, 10 * count) }
+
+    // Whatever has happened, each line has just the room that's left, and a tally needs none.
+    for voyage in [0, 2] {
+      for count in 0..10 {
+        port.play(Turn { voyage, action: :declare(1), choice: 0 }, 1_000 + count)
+      }
+
+      port.play(Turn { voyage, action: :tally(4), choice: 0 }, 2_000)
+    }
   })
 }
