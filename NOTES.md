@@ -14,9 +14,6 @@
   split all need other numbers. To keep A's number in a merge, merge just B into A.
 - **Who makes accounts and keys?** The spec doesn't say. The port's staff do, so that a shipping line
   can't tally its own cargo, or take more turns by signing up twice.
-- **How long are voyages kept?** Until staff delete them, and all of them stay in memory. A line can
-  fill that while it's well inside its quota, and then every line's uploads may get 507. A terminal's
-  quota is shared by all the lines that call there. Old voyages could expire, or move to disk.
 - **Should the last report be sent while a new one is made?** It isn't, because of rule 3. So a voyage
   has no report for as long as its uploads come faster than it's reconciled, which for the largest
   is several a second.
@@ -41,6 +38,9 @@
 9. A terminal learns nothing of a voyage's manifests and amendments, so its count is independent.
 10. Every line of a newly accepted tally is counted, apart from its header and lines with only blank
     cells.
+11. No upload takes a line past its limit of entries, and one line's limit never refuses another's
+    upload, or a tally.
+12. A refused file changes nothing.
 
 ## Other rules
 
@@ -87,3 +87,8 @@
   voyages. Each line and terminal may have 1 GiB of files, and then gets 403 `over_quota`, and
   100,000 files, and then gets 507 `too_many_files`. Withdrawn files count toward both. Staff make
   room by deleting voyages.
+- A line may have `LINE_ENTRIES` entries in the manifests and amendments that aren't withdrawn, over
+  all of its voyages. An upload that would pass that gets 403 `over_quota`, after any other refusal.
+  Resending and withdrawing work even for a line that's already past it. Withdrawing a file or
+  deleting a voyage makes room.
+- Voyages never expire, since claims come months later. They stay until staff delete them.

@@ -15,6 +15,18 @@ keeps its data in the folder `DATA` (data/). Every voyage is also held in memory
 for each container, until staff delete it. Keep that under half of `STET_MEMORY`, which is the
 machine's memory unless you set it.
 
+`LINE_ENTRIES` limits how many entries each shipping line may have in its manifests and amendments,
+over all of its voyages. An entry is a manifest's line, or a bill or container that an amendment
+names. The default is 1,000,000, and anything but a positive whole number, even an empty value,
+stops the start. To choose it, divide half of `STET_MEMORY` by 500 bytes, and then by the number of
+lines. So 8 GB and 20 lines allow 400,000, and the default takes about 1 GB for each line. Check
+that this covers the containers that your busiest line lands in the months that you keep voyages,
+and add memory if it doesn't. You can lower it at any restart, and no line loses what it has.
+
+The limit is for each line alone. **Several lines together can still fill the memory, and so can a
+terminal,** since tallies don't count. Nor does the kilobyte or so that each voyage and file takes.
+Once it's full, uploads get 507 and reports stay at `reconciling`, until staff delete voyages.
+
 Here is one voyage, from start to finish:
 
 ```sh
@@ -147,7 +159,7 @@ list of voyages, a terminal's list of documents, and how long a reply takes.
 - Finding which line or terminal a caller acts for, and that the lists show nothing that's hidden.
 - That a waiting voyage does get reconciled, even after a crash or a disk fault, and that lines take
   turns.
-- The limits on a file and on a voyage. test/run.stet runs voyages of the largest size through the
-  built server.
+- The limits on a file, a voyage and a line. src/quotas.tests compares each line's room with a plain
+  model, and test/run.stet takes voyages and a line to their largest sizes on the built server.
 
 The quotas of 1 GiB and 100,000 files are server/attachments' defaults, and no test here reaches them.

@@ -1,6 +1,7 @@
 // Uploading, withdrawing and reading a voyage's manifests, amendments and tally sheets.
 import error
 import json { Json }
+import settings
 import streams
 import server/attachments
 import server/http { Request, Response, SignedIn, TextBody }
@@ -13,6 +14,9 @@ import ./state { database, Document, FileName, State }
 const max_file_bytes = 16 << 20
 const max_amendment_bytes = 4 << 20  // JSON takes far more memory to read than its own size.
 const max_documents_per_kind = 2_000
+
+// The most entries that one line's paperwork may have, since they all stay in memory.
+pub data LineLimit { entries: Int }
 
 pub fn add_routes(edit router: http.Router<Text>) {
   router.with(access.sessions_and_keys, group => {
@@ -119,11 +123,23 @@ fn upload(
         uploaded_at: tx.now,
       }
 
+      is_over_quota = kind is not :tally and not has_room(state, id, new.entries)
       add_document(edit state, id, name, new, contents)
       state.request_report(edit tx, id)
-      (u16(201), new)
+      if not is_over_quota { return (u16(201), new) }
+
+      // This saves nothing, and lets any other refusal come first, even one of the store's.
+      tx.dry_run()
+      (u16(403), new)
     },
   )
+
+  if status == 403 {
+    fail error.forbidden(
+      "Your line has no room for more entries. Withdraw files, or ask staff to delete old voyages.",
+      code: "over_quota",
+    )
+  }
 
   http.json_of(status, view_of(name, document))
 }
@@ -147,6 +163,11 @@ fn add_document(edit state: State, id: Str, name: Str, document: Document, conte
   }
 
   if kind is not :tally { check_bills(state, id) }
+}
+
+fn has_room(state: State, id: Str, entries: Int) -> Bool {
+  voyage = state.voyages.get(id) else panic("the caller has found the voyage")
+  state.entries_of(voyage.line) + entries <= settings.Given<LineLimit>.get().entries
 }
 
 // A copy would make all of its containers over. Copied paperwork never fits the bills.

@@ -12,7 +12,7 @@ import server/http
 import server/members
 import server/saved_state
 import ./accounts
-import ./documents
+import ./documents { LineLimit }
 import ./privacy
 import ./reconciling
 import ./reports
@@ -45,15 +45,25 @@ fn error_response(request: http.Request, failure: error.Error) -> http.Response 
   )
 }
 
+fn read_line_limit() -> LineLimit {
+  // `settings` takes an empty value for a missing one, and the default may not fit this machine.
+  if Env.get("LINE_ENTRIES") is some(value) and value.is_empty() {
+    fail settings.invalid("LINE_ENTRIES", "has to be a positive whole number")
+  }
+
+  LineLimit { entries: settings.int("LINE_ENTRIES", min: 1) else 1_000_000 }
+}
+
 pub fn main() {
   system.private_file_modes()  // so that this machine's other users can't read what it saves
   host = settings.host("HOST") else "127.0.0.1"
   port = settings.port("PORT") else 8080
+  line_limit = read_line_limit()
   http_config = http.Config { max_body: 65_536, logged_params: ["id"], staff_role }
 
   // Check the settings first, since opening the data may upgrade it, and that can't be undone.
   http_config.validate(host)
-  with saved_state.Store = database.open() {
+  with settings.Given = settings.give(line_limit), saved_state.Store = database.open() {
     members.add_admin_from_env("ADMIN_NAME", "ADMIN_PASSWORD", database, role: staff_role)
     cores.each(config.core_count(port), _ => {
       http.serve(

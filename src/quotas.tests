@@ -62,6 +62,38 @@ test "of two manifests that arrive together, only one gets a line's last entries
   })
 }
 
+test "a refused file changes nothing, and isn't left on the disk" {
+  with_server(() => {
+    restart_with_limit(5)
+    call = open_call()
+    _ = (call.upload("manifest/1", sheet_of(4)), call.upload("tally/1", sheet_of(1)), call.report())
+    before = scenarios.stored_rows()
+    for (path, text, status) in [
+      ("manifest/2", sheet_of(2, first: 777), 403),
+      ("amendment/2", merge("B1", "B777"), 403),
+      ("tally/2", sheet_of(1), 409),
+      ("tally/2", "{sheet_of(1, first: 777)},TOTAL,1\n", 400),
+    ] {
+      expect call.upload(path, text).status() == status
+      expect scenarios.stored_rows() == before
+      expect scenarios.count_files_containing("B777") == 0
+    }
+  })
+}
+
+test "whatever fails, a manifest that's retried takes up its entries once" {
+  set_time_limit(5m)
+  with_server(() => {
+    restart_with_limit(5)
+    call = open_call()
+    _ = call.upload("manifest/1", sheet_of(1))
+    _ = simulate(() => call.upload("manifest/2", sheet_of(2, first: 2)))
+    expect call.upload("manifest/2", sheet_of(2, first: 2)).status() is 200 | 201
+    expect is_over_quota(call.upload("manifest/3", sheet_of(3, first: 4)))
+    expect call.upload("manifest/3", sheet_of(2, first: 4)).status() == 201
+  })
+}
+
 test "the server doesn't start unless LINE_ENTRIES is a positive whole number" {
   value = each("0", "-1", "1.5", "many", "5k", "")
   scenarios.run(main.main, autostart: false, () => {

@@ -70,14 +70,19 @@ pub data Document {
 // These have only the documents that aren't withdrawn.
 pub data DocumentIndexes {
   tally_bytes: store.Index<(Text, Text)>,  // by voyage and hash
+  paperwork: store.Index<Text>,            // by voyage, with a total of entries
 }
 
 pub DocumentIndexes is store.Indexes<(Text, Text, Text), Document> {
   fn add_keys(edit self, key: (Text, Text, Text), document: Document) {
     if document.withdrawn_at is not none { return }
 
-    // This isn't unique, since copies that are already stored still count.
-    if document.kind is :tally { @tally_bytes.add((key.0, document.file.sha256)) }
+    if document.kind is :tally {
+      // This isn't unique, since copies that are already stored still count.
+      @tally_bytes.add((key.0, document.file.sha256))
+    } else {
+      @paperwork.add_amount(key.0, document.entries)
+    }
   }
 }
 
@@ -101,6 +106,9 @@ pub type State {
   // Each voyage is in just one of these two, so a report that exists is up to date.
   pub readonly pending: store.Table<Text, Pending> = store.Table(),
   pub readonly reports: store.Table<Text, Report> = store.Table(),
+
+  // A cache for `entries_of`, by line, since counting 100,000 voyages holds up other writers.
+  line_entries: store.Table<Text, Int, store.Unsaved> = store.Table(),
 }
 
 pub State is store.Tables
@@ -109,8 +117,17 @@ pub const database = saved_state.Database<State>.new()
 
 pub fn State.remove_voyage(edit self, id: Str) {
   // A new table won't compile until it's listed here.
-  State { agents: _, terminals: _, voyages: _, documents: _, contents: _, pending: _, reports: _ } =
-    self
+  State {
+    agents: _,
+    terminals: _,
+    voyages: _,
+    documents: _,
+    contents: _,
+    pending: _,
+    reports: _,
+    line_entries: _,
+  } = self
+
   @voyages.remove(id)
   _ = @documents.remove_range(:under(id))
   _ = @contents.remove_range(:under(id))
@@ -127,6 +144,34 @@ pub fn State.has_arrival(self, id: Str, arrival: Str) -> Bool {
   }
 
   @documents.all().under(id).values().any(document => document.arrival == arrival)
+}
+
+// The entries in the manifests and amendments that count, over all of the line's voyages.
+// A change sees the total that it began with, so ask before editing the documents.
+pub fn State.entries_of(self, line: Str) -> Int {
+  @line_entries.get(line)
+    else @voyages.all_with_key(it => it.line, line).keys().sum(id => @paperwork_in(id))
+}
+
+fn State.paperwork_in(self, id: Str) -> Int { @documents.sum_by(it => it.paperwork, id) }
+
+// This runs at the end of every change, so no route has to keep the totals itself.
+fn State.update_line_entries(edit self, before: State) {
+  var changed = Set<Text>()
+  _ = @documents.all_changes(before.documents, ((id, _, _), _, _) => {
+    _ = changed.add(id)
+    true
+  })
+
+  for id in changed {
+    growth = @paperwork_in(id) - before.paperwork_in(id)
+    if growth == 0 { continue }
+
+    // A document without a voyage is no line's, and the rules judge it next.
+    voyage = @voyages.get(id) else before.voyages.get(id) else continue
+    total = @line_entries.get(voyage.line) else before.entries_of(voyage.line)
+    @line_entries.put(voyage.line, total + growth)
+  }
 }
 
 // Call this in each change that opens a voyage, or adds or withdraws one of its documents.
@@ -262,9 +307,14 @@ pub State is saved_state.Stored {
   keeps_members = true
   keeps_files = true
 
+  fn add_to_change(before: State, edit after: State, edit _tx: Tx) {
+    after.update_line_entries(before)
+  }
+
   fn rules(before: State, after: State, edit tx: Tx) {
     // A new table won't compile until it's listed here.
-    State { agents, terminals, voyages, documents, contents, pending, reports } = after
+    State { agents, terminals, voyages, documents, contents, pending, reports, line_entries: _ } =
+      after
 
     by_staff = tx.role >= staff_role
     kept_agents = tx.keeps_rule(

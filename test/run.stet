@@ -168,14 +168,32 @@ fn upload_split(agent: web.Client) -> Text {
   id
 }
 
+// Fills a line to the 1,000,000 entries that it may have by default, and returns a new voyage.
+fn fill_line(agent: web.Client) -> Text {
+  manifest = sheet_of("bill,container,packages", most, i => "A,C{i},1")
+  for number in 0..10 {
+    upload(agent, open_voyage(agent, "{number}"), "manifest", "1", manifest)
+  }
+
+  open_voyage(agent, "one more")
+}
+
+fn add_agent(staff: web.Client, name: Str, line: Str) -> web.Client {
+  new_agent = json.object().put("name", name).put("password", password).put("line", line)
+  _ = staff.post("/agents", :json(new_agent.finish()))
+  log_in(name)
+}
+
 fn main() {
   var server = start()
   staff = log_in("port")
-  new_agent = json.object().put("name", "ann").put("password", password).put("line", "MAEU")
-  _ = staff.post("/agents", :json(new_agent.finish()))
   new_key = json.object().put("label", "gate").put("password", password).finish()
   gate = client(staff.post_json<IssuedKey>("/terminals/T1/keys", new_key).key)
-  agent = log_in("ann")
+  (agent, rival) = (add_agent(staff, "ann", "MAEU"), add_agent(staff, "cy", "CMDU"))
+
+  one_more = fill_line(rival)
+  one_line = "bill,container,packages\nA,C1,1\n"
+  upload(rival, one_more, "manifest", "1", one_line, expected: 403)
 
   widest = upload_widest(agent, gate)
   await_totals(agent, widest, Totals { short: most, unmanifested: most })
@@ -185,6 +203,7 @@ fn main() {
   // The uploads are really on the disk, and so is the need to reconcile them.
   _ = exec.stop(server, :kill, 0s)
   server = start()
+  upload(rival, one_more, "manifest", "1", one_line, expected: 403)
   await_totals(agent, deepest, Totals { matched: most })
   await_totals(agent, split, Totals { short: most - 2 })
 
