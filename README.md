@@ -161,5 +161,5 @@ list of voyages, a terminal's list of documents, and how long a reply takes.
   turns.
 - The limits on a file, a voyage and a line. src/quotas.tests compares each line's room with a plain
   model, and test/run.stet takes voyages and a line to their largest sizes on the built server.
-
-The quotas of 1 GiB and 100,000 files are server/attachments' defaults, and no test here reaches them.
+- That each line and each terminal has its own quota of files. The tests use small quotas. The real
+  ones, of 1 GiB and 100,000 files, are server/attachments' defaults, and no test here reaches them.

@@ -6,6 +6,7 @@ import error
 import json
 import settings
 import system
+import server/attachments
 import server/auth
 import server/config
 import server/http
@@ -54,7 +55,10 @@ fn read_line_limit() -> LineLimit {
   LineLimit { entries: settings.int("LINE_ENTRIES", min: 1) else 1_000_000 }
 }
 
-pub fn main() {
+pub fn main() { serve(attachments.Options {}) }
+
+// Tests pass smaller quotas of files.
+pub fn serve(quotas: attachments.Options) {
   system.private_file_modes()  // so that this machine's other users can't read what it saves
   host = settings.host("HOST") else "127.0.0.1"
   port = settings.port("PORT") else 8080
@@ -63,7 +67,8 @@ pub fn main() {
 
   // Check the settings first, since opening the data may upgrade it, and that can't be undone.
   http_config.validate(host)
-  with settings.Given = settings.give(line_limit), saved_state.Store = database.open() {
+  with settings.Given = settings.give(line_limit),
+      saved_state.Store = database.open(saved_state.Options { files: quotas }) {
     members.add_admin_from_env("ADMIN_NAME", "ADMIN_PASSWORD", database, role: staff_role)
     cores.each(config.core_count(port), _ => {
       http.serve(

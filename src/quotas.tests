@@ -1,8 +1,11 @@
 // What a line or a terminal may hold, over all of its voyages.
 import tasks
+import server/attachments
 import server/scenarios { Reply, start }
 import ./main
-import ./scenes { Call, merge, open_call, staff, with_server }
+import ./scenes {
+  Call, agent, merge, open_call, post_voyage, staff, terminal, with_quotas, with_server,
+}
 
 with scenarios
 
@@ -16,6 +19,39 @@ fn sheet_of(lines: Int, first: Int = 1) -> Text {
 
 fn is_over_quota(reply: Reply) -> Bool {
   reply.status() == 403 and reply.text_at("error") == "over_quota"
+}
+
+test "each line and each terminal has its own quota of files" {
+  sheet = sheet_of(1)
+  with_quotas(attachments.Options { max_bytes_per_owner: sheet.size }, () => {
+    maeu = open_call()
+    expect maeu.upload("manifest/1", sheet).status() == 201
+    expect maeu.upload("tally/1", sheet).status() == 201
+
+    // Both quotas are used up, even for another agent, key and voyage.
+    next = Call { ..maeu, agent: agent("al", "MAEU"), gate: terminal("T1") }.next("702W")
+    expect is_over_quota(next.upload("manifest/1", sheet))
+    expect is_over_quota(next.upload("tally/1", sheet))
+
+    // Others still have theirs, even if a line's code is a terminal's too.
+    for (name, line, code) in [("cy", "CMDU", "T2"), ("di", "T1", "MAEU")] {
+      (their_agent, gate) = (agent(name, line), terminal(code))
+      path = "/voyages/{post_voyage(their_agent, "701E", code).text_at("id")}"
+      other = Call { agent: their_agent, gate, path }
+      expect other.upload("manifest/1", sheet).status() == 201
+      expect other.upload("tally/1", sheet).status() == 201
+    }
+  })
+}
+
+test "a line that has too many files is told so, before its limit of entries" {
+  with_quotas(attachments.Options { max_files_per_owner: 1 }, () => {
+    restart_with_limit(2)
+    call = open_call()
+    expect call.upload("manifest/1", sheet_of(1)).status() == 201
+    refused = call.upload("manifest/2", sheet_of(each(1, 2), first: 2))
+    expect refused.status() == 507 and refused.text_at("error") == "too_many_files"
+  })
 }
 
 test "a line's entries are limited over all of its voyages" {

@@ -1,10 +1,20 @@
 // Helpers for the tests that run the real server on a simulated network, disk and clock.
 import json
+import server/attachments
 import server/scenarios { Reply, TestClient, anonymous, as_user, becomes_true }
 import ./main
 
-pub fn with_server(scene: fn()) {
-  scenarios.run(main.main, settings: ["ADMIN_NAME=port", "ADMIN_PASSWORD=port password"], scene)
+const admin: [Str] = ["ADMIN_NAME=port", "ADMIN_PASSWORD=port password"]
+
+pub fn with_server(scene: fn()) { scenarios.run(main.main, settings: admin, scene) }
+
+pub fn with_quotas(quotas: attachments.Options, scene: fn()) {
+  scenarios.run(() => exit_code_with(quotas), settings: admin, scene)
+}
+
+fn exit_code_with(quotas: attachments.Options) -> u8 {
+  main.serve(quotas) catch _ { return 1 }
+  0
 }
 
 pub fn logged_in(name: Str) -> TestClient {
