@@ -2,24 +2,7 @@
 
 ## Open questions about the spec
 
-- **What is "over", as against "unmanifested"?** The spec lists both and defines neither. Here a
-  container is *over* if it's manifested, and was tallied more than once or with more packages than
-  were declared. It's *unmanifested* if no bill has it. Manifests are taken to list only the cargo
-  for this port, so "over" doesn't mean "meant for another port".
-- **What about a container that lands with too few packages?** The spec forbids calling it short,
-  since it was tallied. It's listed as a fourth kind of discrepancy, `packages_missing`.
-- **Can bills share a container, as groupage does?** The spec gives each container exactly one final
-  bill, so a manifest that lists a container twice is refused, and a split moves whole containers.
-- **Is it a loop if a bill is split or merged into itself?** It's taken to be one. The parts of a
-  split all need other numbers. To keep A's number in a merge, merge just B into A.
-- **Who makes accounts and keys?** The spec doesn't say. The port's staff do, so that a shipping line
-  can't tally its own cargo, or take more turns by signing up twice.
-- **Should the last report be sent while a new one is made?** It isn't, because of rule 3. So a voyage
-  has no report for as long as its uploads come faster than it's reconciled, which for the largest
-  is several a second.
-- **Does rule 9 cover timing?** It's taken not to. A terminal's list of documents takes longer if the
-  voyage has many manifests and amendments, by about 0.4 ms for 1,000. That shows roughly how many
-  files there are, and nothing of what they say.
+None.
 
 ## Rules that must always hold
 
@@ -36,6 +19,7 @@
 8. A report or a sheet is made from all of its voyage's documents that aren't withdrawn, and no
    others. An amendment moves cargo only to the bills that it names.
 9. A terminal learns nothing of a voyage's manifests and amendments, so its count is independent.
+   This doesn't cover timing: its list of documents takes longer if the voyage has many of those.
 10. Every line of a newly accepted tally is counted, apart from its header and lines with only blank
     cells.
 11. No upload takes a line past its limit of entries, and one line's limit never refuses another's
@@ -44,6 +28,19 @@
 
 ## Other rules
 
+- A container is *over* if it's manifested, and was tallied more than once or with more packages than
+  were declared. It's *unmanifested* if no bill has it. Manifests list only the cargo for this port,
+  so "over" doesn't mean "meant for another port".
+- A container that lands with too few packages isn't short, since it was tallied. It's
+  `packages_missing`.
+- There's no groupage. A manifest that lists a container twice is refused, and a split moves whole
+  containers.
+- A bill that's split or merged into itself is a loop, so the parts of a split all need other
+  numbers. To keep A's number in a merge, merge just B into A.
+- The port's staff make all accounts and keys, so that a shipping line can't tally its own cargo, or
+  take more turns by signing up twice.
+- The last report isn't sent while a new one is made. So a voyage has no report for as long as its
+  uploads come faster than it's reconciled, which for the largest is several a second.
 - Manifests and amendments take effect in the order that they arrive, and an amendment's steps in the
   order that they're written. A step on a bill that doesn't exist yet is refused. Tallies may arrive
   at any time, even before the manifest.
@@ -66,7 +63,8 @@
 - No cell of a tally may span lines. A manifest's may, for a description of goods, unless its opening
   quote stands alone as a ditto mark does, with at most spaces between it and the next comma or the
   line's end. Both get 400 `bad_file`, naming the line of the opening quote. Inside quotes, a CR by
-  itself is a line break too.
+  itself is a line break too. A manifest's quote that has text after it, as in `"tea`, still takes in
+  every line up to its closing quote.
 - Files that are already stored count as they were read then, even copies of one tally. One that's
   sent again is read by today's rules, so it may get 400 though it still counts.
 - Container numbers ignore case, spaces and hyphens, and have 1 to 20 letters and digits. In a
