@@ -398,8 +398,11 @@ pub State is saved_state.Stored {
       reports_are_current,
     )
 
-    // These never run. Together they prove that every route and job keeps `is_valid` true.
+    // These never run.
     if not tx.skips_proof {
+      proved require after.has_no_new_copy(before)
+
+      // Together these prove that every route and job keeps `is_valid` true.
       proved require if before.has_true_reports() { after.has_true_reports() }
       proved require if before.is_reported_or_waiting() { after.is_reported_or_waiting() }
       proved require if before.contents_have_one_document() { after.contents_have_one_document() }

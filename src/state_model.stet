@@ -86,6 +86,23 @@ spec fn State.contents_have_one_document(self) -> Bool {
     }
 }
 
+// No new tally has the hash of another that counts for its voyage. This doesn't use the index, so a
+// mistake there can't hide a copy.
+spec fn State.has_no_new_copy(self, before: State) -> Bool {
+  every a: (Text, Text, Text), b: (Text, Text, Text) {
+    if a != b
+        and a.0 == b.0
+        and before.documents.row(a) is none
+        and @documents.row(a) is some(added)
+        and @documents.row(b) is some(other)
+        and added.kind is :tally
+        and other.kind is :tally
+        and other.withdrawn_at is none {
+      added.file.sha256 != other.file.sha256
+    }
+  }
+}
+
 // Each voyage either has its report, or is waiting for one in its own line's name.
 spec fn State.is_reported_or_waiting(self) -> Bool {
   every id: Text {
