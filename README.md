@@ -25,7 +25,8 @@ and add memory if it doesn't. You can lower it at any restart, and no line loses
 
 The limit is for each line alone. **Several lines together can still fill the memory, and so can a
 terminal,** since tallies don't count. Nor does the kilobyte or so that each voyage and file takes.
-Once it's full, uploads get 507 and reports stay at `reconciling`, until staff delete voyages.
+Every line's uploads may then get 507, and its reports stay at `reconciling`, until staff delete
+voyages.
 
 Here is one voyage, from start to finish:
 
@@ -151,8 +152,9 @@ list of voyages, a terminal's list of documents, and how long a reply takes.
   compared with those of the voyage's other documents. The proofs about stored data rely on both.
 
 **Only tested:**
-- Reading the files, that uploads take effect in the order that they arrived, and that a valid
-  upload or withdrawal is accepted and saved.
+- Reading the files, including that no quote hides a tally's lines.
+- That uploads take effect in the order that they arrived, that a valid upload or withdrawal is
+  accepted and saved, and that a refused file changes nothing.
 - The report's totals, the order of rows, and that the routes send just those rows, as JSON and CSV.
   src/model.tests compares whole reports and sheets with a plain model, after generated uploads,
   withdrawals and power losses.
