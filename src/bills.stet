@@ -1,9 +1,9 @@
 // Follows a voyage's bills of lading through their splits and merges.
 //
-// Manifests and amendments take effect in the order that they arrived. A bill is *open* until it's
-// split or merged away, and *replaced* from then on. Those still open at the end are the final
-// bills.
-part bill_model
+// Manifests, amendments and corrections take effect in the order that they arrived. A bill
+// is *open* until it's split or merged away, and *replaced* from then on. Those still open at the
+// end are the final bills.
+part bill_model, fixes
 
 import graph
 
@@ -18,7 +18,7 @@ pub data Split { bill: Text, into: List<Part> }
 pub data Merge { bills: List<Text>, into: Text }
 pub type Step = split(Split) | merge(Merge)
 
-// Why a manifest or an amendment can't be followed. Each case names the bill or the container.
+// Why a document can't be followed. Each case names the bill or the container.
 pub type Refusal =
   | bill_exists(Text)
   | container_repeated(Text)
@@ -27,14 +27,21 @@ pub type Refusal =
   | amendment_loops(Text)
   | container_left_out(Text)
   | container_not_on_bill(Text)
+  | unknown_container(Text)
 
 // `turn` is how many bills were replaced before this one.
 data Replacement { turn: Int, successors: List<Text> }
 
+// Where a container is, so that a correction needn't search for it. A bill's containers share a
+// *lot*, so a merge can give them all to another bill without visiting each.
+data Slot { lot: Int, position: Int }
+
 pub type Bills {
   pub readonly open: Map<Text, List<Cargo>> = Map(),
+  pub readonly record: List<Change> = [],
   replaced: Map<Text, Replacement> = Map(),
-  manifested: Set<Text> = Set(),
+  manifested: Map<Text, Slot> = Map(),
+  lots: List<Text> = [],  // The bill that has each lot.
 }
   // Each manifested container is on exactly one open bill.
   claim every container: Text {
@@ -85,7 +92,8 @@ pub fn Bills.new() -> Bills {
   Bills {}
 }
 
-// Opens a manifest's bills. They all have to be new, so that what a bill declared never changes.
+// Opens a manifest's bills. They all have to be new, so that only a correction changes what a bill
+// declared.
 pub fn Bills.declare(edit self, manifest: [Cargo]) {
   claim identical(@replaced, old @replaced)
   claim if succeeds {
@@ -105,11 +113,11 @@ pub fn Bills.declare(edit self, manifest: [Cargo]) {
 
   known = manifest.first_where(cargo => @open.has(cargo.original) or @replaced.has(cargo.original))
   if known is some(cargo) { fail Refusal.bill_exists(cargo.original) }
-  for cargo in manifest { @add(cargo) }
+  for cargo in manifest { @add(cargo.original, cargo) }
 }
 
-fn Bills.add(edit self, cargo: Cargo) {
-  proved require not @replaced.has(cargo.original)
+fn Bills.add(edit self, bill: Str, cargo: Cargo) {
+  proved require not @replaced.has(bill)
   claim identical(@replaced, old @replaced)
   claim if succeeds {
     every measure: Measure {
@@ -120,15 +128,27 @@ fn Bills.add(edit self, cargo: Cargo) {
   claim if succeeds {
     every container: Text {
       place_of(@open, container)
-        == after_manifest([cargo], container, place_of(old @open, container))
+        == if container == cargo.container {
+          Place { bill, cargo }
+        } else {
+          place_of(old @open, container)
+        }
     }
   }
 
   claim succeeds == (place_of(old @open, cargo.container) is none)
 
-  if @manifested.has(cargo.container) { fail Refusal.container_repeated(cargo.container) }
-  @manifested.add(cargo.container)
-  load_onto(edit @open, cargo.original, [cargo])
+  @check_free(cargo.container)
+  stow(edit @open, edit @manifested, edit @lots, bill, cargo)
+}
+
+fn Bills.check_free(self, container: Str) {
+  if @manifested.has(container) { fail Refusal.container_repeated(container) }
+}
+
+fn Bills.check_open(self, bill: Str) {
+  if @replaced.has(bill) { fail Refusal.bill_replaced(bill) }
+  if not @open.has(bill) { fail Refusal.unknown_bill(bill) }
 }
 
 spec fn has_link(replaced: Map<Text, Replacement>, from: Text, to: Text) -> Bool {
@@ -220,7 +240,7 @@ fn Bills.merge_bill(edit self, bill: Str, into: Str) {
 
   @check_replacement(bill, [into])
   load = @open.swap_remove(bill) else panic("the bill was found to be open")
-  load_onto(edit @open, into, load)
+  load_onto(edit @open, edit @manifested, edit @lots, into, load)
   @replaced[bill] = Replacement { turn: @replaced.size, successors: [into] }
 }
 
@@ -256,7 +276,7 @@ fn Bills.split(edit self, split: Split) {
           or (load[..at].has(each) and successors[part_of[each.container]] == bill))
     }
 
-    load_onto(edit @open, successors[part_of[cargo.container]], [cargo])
+    stow(edit @open, edit @manifested, edit @lots, successors[part_of[cargo.container]], cargo)
   }
 
   @replaced[split.bill] = Replacement { turn: @replaced.size, successors }
@@ -282,8 +302,7 @@ fn Bills.check_replacement(self, bill: Str, successors: [Text]) {
   claim succeeds
     == (@open.has(bill) and every next in successors { next != bill and not @replaced.has(next) })
 
-  if @replaced.has(bill) { fail Refusal.bill_replaced(bill) }
-  if not @open.has(bill) { fail Refusal.unknown_bill(bill) }
+  @check_open(bill)
   for next in successors {
     if next == bill or @replaced.has(next) {
       fail if @leads_to(next, bill) {
@@ -363,8 +382,29 @@ fn assign_parts(load: [Cargo], parts: [Part]) -> Map<Text, Int> {
   part_of
 }
 
-// Adds cargo to a bill, which it opens if need be.
-fn load_onto(edit open: Map<Text, List<Cargo>>, bill: Str, take added: List<Cargo>) {
+// Adds one container to a bill, which it opens if need be.
+fn stow(
+  edit open: Map<Text, List<Cargo>>,
+  edit slots: Map<Text, Slot>,
+  edit lots: List<Text>,
+  bill: Str,
+  cargo: Cargo,
+) {
+  edit load = open.get_or_insert(bill, [])
+  lot = if load.first() is some(first) { slots[first.container].lot } else { lots.size }
+  if load.is_empty() { lots.push(bill) }
+  slots[cargo.container] = Slot { lot, position: load.size }
+  load.push(cargo)
+}
+
+// Adds all of a replaced bill's cargo to another bill, which it opens if need be.
+fn load_onto(
+  edit open: Map<Text, List<Cargo>>,
+  edit slots: Map<Text, Slot>,
+  edit lots: List<Text>,
+  bill: Str,
+  take added: List<Cargo>,
+) {
   claim every measure: Measure {
     total(open, measure) == total(old open, measure) + amount(old added, measure)
   }
@@ -377,6 +417,10 @@ fn load_onto(edit open: Map<Text, List<Cargo>>, bill: Str, take added: List<Carg
 
   // Moving the shorter list keeps a long chain of merges from taking quadratic time.
   edit load = open.get_or_insert(bill, [])
-  if load.size < added.size { swap(edit load, edit added) }
-  load.append(added)
+  if load.size < added.size {
+    swap(edit load, edit added)
+    lots[slots[load[0].container].lot] = bill
+  }
+
+  for cargo in added { stow(edit open, edit slots, edit lots, bill, cargo) }
 }

@@ -221,6 +221,8 @@ fn refused(refusal: Refusal) -> error.Error {
       ("container_left_out", `The split leaves out container {it}.`, container)
     :container_not_on_bill(container) =>
       ("container_not_on_bill", `Container {it} isn't on the bill that's split.`, container)
+    :unknown_container(container) =>
+      ("unknown_container", `Container {it} isn't manifested.`, container)
   }
 
   error.with_sentence(error.conflict(code: "{code}"), sentence, [("it", subject)])

@@ -1,0 +1,93 @@
+// Corrects the cargo on a voyage's bills, and keeps a record of each change.
+part of bills
+
+pub type Effect = add(bill: Text, packages: Packages) | strike | recount(Packages) | renumber(Text)
+
+// One line of a correction.
+pub data Fix { container: Text, effect: Effect, reason: Text }
+
+// `file` is the name that it was uploaded under.
+pub data Correction { file: Text, fixes: List<Fix> }
+
+pub type Action = add | strike | recount | renumber
+
+// One row of the record. `bill` had the container, or took it, at that point.
+pub data Change {
+  file: Text,
+  action: Action,
+  container: Text,
+  new_container: Text?,
+  bill: Text,
+  original_bill: Text,
+  packages_before: Packages?,
+  packages_after: Packages?,
+  reason: Text,
+}
+
+table Effect.action(self) -> Action {
+  :add(_, _)   => :add
+  :strike      => :strike
+  :recount(_)  => :recount
+  :renumber(_) => :renumber
+}
+
+// Takes a correction's lines in order. If one is refused, those before it stay done.
+pub fn Bills.correct(edit self, correction: Correction) {
+  for fix in correction.fixes { @apply(correction.file, fix) }
+}
+
+fn Bills.apply(edit self, file: Str, fix: Fix) {
+  @check_fix(fix)
+
+  // The container comes off its bill, and goes back on as it should be.
+  (bill, before): (Text, Cargo?) = if fix.effect is :add(onto, _) {
+    (onto, none)
+  } else {
+    (holder, cargo) = @unload(fix.container)
+    (holder, cargo)
+  }
+
+  after = fix.applied_to(before)
+  if after is some(cargo) { @add(bill, cargo) }
+  @record.push(Change {
+    file,
+    action: fix.effect.action(),
+    container: fix.container,
+    new_container: if fix.effect is :renumber(number) { number } else { none },
+    bill,
+    original_bill: before?.original else bill,
+    packages_before: before?.packages,
+    packages_after: after?.packages,
+    reason: fix.reason,
+  })
+}
+
+// Fails unless the line fits the bills as they are now.
+fn Bills.check_fix(self, fix: Fix) {
+  if fix.effect is :add(bill, _) {
+    @check_open(bill)
+    @check_free(fix.container)
+  } else {
+    if not @manifested.has(fix.container) { fail Refusal.unknown_container(fix.container) }
+    if fix.effect is :renumber(number) { @check_free(number) }
+  }
+}
+
+fn Fix.applied_to(self, before: Cargo?) -> Cargo? {
+  match @effect {
+    :add(bill, packages) => Cargo { container: @container, packages, original: bill }
+    :strike => none
+    :recount(packages) => Cargo { ..try before, packages }
+    :renumber(number) => Cargo { ..try before, container: number }
+  }
+}
+
+// Takes a manifested container off its bill, which stays open. Returns the bill and the cargo.
+fn Bills.unload(edit self, container: Str) -> (Text, Cargo) {
+  slot = @manifested.swap_remove(container) else panic("the container was found to be manifested")
+  bill = @lots[slot.lot]
+  edit load = @open[bill]
+  cargo = load.swap_remove(slot.position)
+  if load.get(slot.position) is some(moved) { @manifested[moved.container] = slot }
+  (bill, cargo)
+}
