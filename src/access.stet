@@ -67,9 +67,9 @@ pub fn voyages(state: State, party: Party, from: Str, limit: Int) -> store.Page<
 
 // A line can't tally its own cargo, and a terminal can't change what was declared.
 table may_write(party: Party, kind: Kind) -> Bool {
-  :line(_)     | :manifest or :amendment => true
-  :terminal(_) | :tally                  => true
-  _            | _                       => false
+  :line(_)     | :manifest or :amendment or :correction => true
+  :terminal(_) | :tally                                 => true
+  _            | _                                      => false
 }
 
 pub fn check_may_write(state: State, party: Party, id: Str, kind: Kind) {

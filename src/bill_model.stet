@@ -1,5 +1,5 @@
-// What manifests and amendments mean, told one container at a time. Only claims use this, and it
-// calls none of the code that it judges.
+// What manifests, amendments and corrections mean, told one container at a time. Only claims use
+// this, and it calls none of the code that it judges.
 part of bills
 
 // A manifest's line, and the open bill that has it.
@@ -51,6 +51,38 @@ spec fn after_step(step: Step, place: Place?) -> Place? {
 pub spec fn after_steps(steps: [Step], place: Place?) -> Place? {
   last = steps.last() else return place
   after_step(last, after_steps(steps[..steps.size - 1], place))
+}
+
+// The number that a container had before these lines of a correction.
+pub spec fn number_before(fixes: [Fix], container: Text) -> Text {
+  last = fixes.last() else return container
+  number_before(fixes[..fixes.size - 1], number_before_fix(last, container))
+}
+
+spec fn number_before_fix(fix: Fix, container: Text) -> Text {
+  if fix.effect == :renumber(container) { fix.container } else { container }
+}
+
+// Where a line leaves a container. `place` is where it was, under the number that it had then.
+spec fn after_fix(fix: Fix, container: Text, place: Place?) -> Place? {
+  if fix.effect == :renumber(container) {
+    from = try place
+    return Place { ..from, cargo: Cargo { ..from.cargo, container } }
+  }
+
+  if fix.container != container { return place }
+  match fix.effect {
+    :add(bill, packages) => Place { bill, cargo: Cargo { container, packages, original: bill } }
+    :recount(packages) =>
+      place.map(from => Place { ..from, cargo: Cargo { ..from.cargo, packages } })
+    :strike | :renumber(_) => none
+  }
+}
+
+pub spec fn after_fixes(fixes: [Fix], container: Text, place: Place?) -> Place? {
+  last = fixes.last() else return place
+  earlier = after_fixes(fixes[..fixes.size - 1], number_before_fix(last, container), place)
+  after_fix(last, container, earlier)
 }
 
 // Whether these are the `earlier` bills after one step.

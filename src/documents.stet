@@ -1,4 +1,4 @@
-// Uploading, withdrawing and reading a voyage's manifests, amendments and tally sheets.
+// Uploading, withdrawing and reading a voyage's manifests, amendments, corrections and tallies.
 import error
 import json { Json }
 import settings
@@ -26,6 +26,7 @@ pub fn add_routes(edit router: http.Router<Text>) {
     group.with(http.Options { max_body: max_file_bytes }, sheets => {
       sheets.write("PUT /voyages/:id/documents/manifest/:name", upload_manifest)
       sheets.write("PUT /voyages/:id/documents/tally/:name", upload_tally)
+      sheets.write("PUT /voyages/:id/documents/correction/:name", upload_correction)
     })
 
     group.with(http.Options { max_body: max_amendment_bytes }, amendments => {
@@ -84,6 +85,16 @@ fn upload_tally(
   upload(caller, request, id, :tally, name, body)
 }
 
+fn upload_correction(
+  caller: SignedIn<Text>,
+  request: Request,
+  id: Str,
+  name: FileName,
+  body: TextBody,
+) -> Response {
+  upload(caller, request, id, :correction, name, body)
+}
+
 // The client chooses the name, so it can safely send a file again when it got no reply.
 fn upload(
   caller: SignedIn<Text>,
@@ -95,7 +106,7 @@ fn upload(
 ) -> Response {
   party = access.party_now(caller)
   access.check_may_write(database.state(), party, id, kind)
-  contents = request.compute(() => formats.parse(kind, body.text))
+  contents = request.compute(() => formats.parse(kind, name, body.text))
 
   var sent: Size = 0
   (status, document) = attachments.create(
@@ -170,7 +181,8 @@ fn has_room(state: State, id: Str, entries: Int) -> Bool {
   state.entries_of(voyage.line) + entries <= settings.Given<LineLimit>.get().entries
 }
 
-// A copy would make all of its containers over. Copied paperwork never fits the bills.
+// A copy would make all of its containers over. Copied paperwork either doesn't fit the bills, or
+// shows in the record.
 fn check_not_a_copy(state: State, id: Str, file: attachments.File) {
   copies = state.documents.all_with_key(it => it.tally_bytes, (id, file.sha256)).keys()
   (_, _, name) = copies.first() else return
@@ -181,7 +193,7 @@ fn check_not_a_copy(state: State, id: Str, file: attachments.File) {
   )
 }
 
-// The file stays on record, but no longer counts. That's how a mistake is corrected.
+// The file stays on record, but no longer counts.
 fn withdraw(
   caller: SignedIn<Text>,
   request: Request,
@@ -204,7 +216,7 @@ fn withdraw(
   })
 }
 
-// Refuses a change that would leave the voyage with amendments that can't be followed.
+// Refuses a change that would leave the voyage with paperwork that can't be followed.
 fn check_bills(state: State, id: Str) {
   _ = state.final_bills(id) catch refusal { fail refused(refusal) }
 }

@@ -1,13 +1,19 @@
-// Reads the files that are uploaded. Manifests and tally sheets are CSV, and amendments are JSON.
-// A file with any fault is refused whole, with a 400 that says where.
+// Reads the files that are uploaded. Amendments are JSON, and the others are sheets in CSV. A file
+// with any fault is refused whole, with a 400 that says where.
 import csv
 import error
 import json { Json }
-import ./bills { Cargo, Merge, Packages, Part, Split, Step }
+import unicode
+import ./bills { Action, Cargo, Correction, Effect, Fix, Merge, Packages, Part, Split, Step }
 import ./matching { Tallied }
 
-pub type Kind = manifest | amendment | tally
-pub type Contents = manifest(List<Cargo>) | amendment(List<Step>) | tally(List<Tallied>)
+pub type Kind = manifest | amendment | tally | correction
+
+pub type Contents =
+  | manifest(List<Cargo>)
+  | amendment(List<Step>)
+  | tally(List<Tallied>)
+  | correction(Correction)
 
 pub Kind is Json
 
@@ -16,8 +22,9 @@ pub Kind is Json
 pub const max_entries = 100_000
 
 const max_columns = 200
+const max_reason_chars = 100
 
-pub fn parse(kind: Kind, text: Str) -> Contents {
+pub fn parse(kind: Kind, name: Str, text: Str) -> Contents {
   contents: Contents = match kind {
     :manifest => :manifest(read_rows(kind, text, row => Cargo {
       original: cell(row, :bill, bill_number),
@@ -29,6 +36,7 @@ pub fn parse(kind: Kind, text: Str) -> Contents {
       packages: cell(row, :packages, package_count),
     }))
     :amendment => :amendment(read_amendment(text))
+    :correction => :correction(Correction { file: name, fixes: read_rows(kind, text, read_fix) })
   }
 
   check(contents.entries() > 0, "The file lists nothing.")
@@ -47,6 +55,7 @@ pub fn Contents.kind(self) -> Kind {
     :manifest(_) => :manifest
     :amendment(_) => :amendment
     :tally(_) => :tally
+    :correction(_) => :correction
   }
 }
 
@@ -55,6 +64,7 @@ pub fn Contents.entries(self) -> Int {
   match self {
     :manifest(lines) => lines.size
     :tally(lines) => lines.size
+    :correction(correction) => correction.fixes.size
     :amendment(steps) => steps.sum(step => match step {
       :split(split) => 1 + split.into.sum(part => 1 + part.containers.size)
       :merge(merge) => 1 + merge.bills.size
@@ -86,7 +96,14 @@ fn bill_number(written: Str) -> Text? {
 
 fn package_count(written: Str) -> Packages? { Packages.of(try written.trim().to_int()) }
 
-type Column = bill | container | packages
+fn action_named(written: Str) -> Action? { Action.from_name(written.trim().lower_ascii()) }
+
+fn reason_text(written: Str) -> Text? {
+  reason = unicode.trim(written)
+  if 1 <= reason.char_count() <= max_reason_chars { reason } else { none }
+}
+
+type Column = bill | container | packages | action | new_container | reason
 
 // A line of a sheet. `header` has the positions of the columns with each name.
 type Row { header: read Map<Text, List<Int>>, cells: [Text], line: Int }
@@ -155,6 +172,34 @@ fn cell<T: Owned>(row: Row, column: Column, read_value: fn(Str) -> T?) -> T {
     row.header.get(column.name) else fail bad_file("The header has no column named {column}.")
   [at] = positions else fail bad_file("The header has two columns named {column}.")
   read_value(row.cells[at]) else fail bad_file("Line {row.line}: the {column} cell isn't valid.")
+}
+
+fn read_fix(row: Row) -> Fix {
+  action = needed(row, :action, action_named)
+  container = needed(row, :container, container_in_sheet)
+  (effect, unused): (Effect, List<Column>) = match action {
+    :add => (
+      :add(needed(row, :bill, bill_number), needed(row, :packages, package_count)),
+      [:new_container],
+    )
+    :strike => (:strike, [:bill, :packages, :new_container])
+    :recount => (:recount(needed(row, :packages, package_count)), [:bill, :new_container])
+    :renumber => (:renumber(needed(row, :new_container, container_in_sheet)), [:bill, :packages])
+  }
+
+  for column in unused {
+    if row.header.has(column.name) and cell(row, column, written => not written.is_blank()) {
+      fail bad_file("Line {row.line}: {action} doesn't use the {column} cell.")
+    }
+  }
+
+  Fix { container, effect, reason: needed(row, :reason, reason_text) }
+}
+
+// A correction may leave out a column, so it's the line that needs one that's at fault.
+fn needed<T: Owned>(row: Row, column: Column, read_value: fn(Str) -> T?) -> T {
+  check(row.header.has(column.name), "Line {row.line}: the {column} cell is missing.")
+  cell(row, column, read_value)
 }
 
 // An amendment as it's written, before its numbers are checked.

@@ -1,5 +1,5 @@
 fn fault_in(kind: Kind, text: Str) -> Text {
-  _ = parse(kind, text) catch e {
+  _ = parse(kind, "1", text) catch e {
     expect e.status == 400 and e.code == "bad_file"
     return "{e.reason}"
   }
@@ -10,12 +10,12 @@ fn fault_in(kind: Kind, text: Str) -> Text {
 test "a manifest's columns are found by name, and its numbers are normalized" {
   text =
     "\u{feff}Packages, Container ,goods,BILL\r\n 12,msku 123456-5,\"tea, black\", mae/1\r\n,,,\r\n"
-  expect parse(:manifest, text)
+  expect parse(:manifest, "1", text)
     == :manifest([Cargo { container: "MSKU1234565", packages: 12, original: "MAE/1" }])
 }
 
 test "a sheet may have two columns for seals" {
-  expect parse(:tally, "container,seal,seal,packages\nC1,S1,S2,5\n")
+  expect parse(:tally, "1", "container,seal,seal,packages\nC1,S1,S2,5\n")
     == :tally([Tallied { container: "C1", packages: 5 }])
 }
 
@@ -46,12 +46,12 @@ test "other columns never change what a sheet says" (extras: Extras) {
   if spanning.any(cell => cell.replace(" ", "")[0] is ',' | '\n') {
     expect fault_in(:manifest, text).ends_with("spans lines.")
   } else {
-    expect parse(:manifest, text)
+    expect parse(:manifest, "1", text)
       == :manifest([Cargo { container: "C1", packages: 5, original: "A" }])
   }
 
   if spanning.is_empty() {
-    expect parse(:tally, text) == :tally([Tallied { container: "C1", packages: 5 }])
+    expect parse(:tally, "1", text) == :tally([Tallied { container: "C1", packages: 5 }])
   } else {
     expect fault_in(:tally, text).ends_with("spans lines.")
   }
@@ -95,7 +95,7 @@ test "a sheet counts every row, or is refused at its first stray quote" (
   if is_crlf { text = text.replace("\n", "\r\n") }
   kind: Kind = if is_tally { :tally } else { :manifest }
   match stray_lines.first() {
-    none => expect parse(kind, text).entries() == rows.size - 1
+    none => expect parse(kind, "1", text).entries() == rows.size - 1
     // A mark that's closed on the header's own line spans none, but leaves the sheet no columns.
     some(_) if rows[0].before.is_ditto and rows[0].after is :ditto | :quote_first =>
       expect fault_in(kind, text) != "none"
@@ -119,7 +119,7 @@ test "whatever a tally has in it, it's refused or each line that isn't blank is 
   text = "container,packages,remarks\nC1,1,{scraps.map(scrap => scrap.written).join("")}"
   if fault_in(:tally, text) != "none" { return }
   (lines, blank) = (text.replace("\r", "\n").lines(), ascii_set(`", `))
-  expect parse(:tally, text).entries()
+  expect parse(:tally, "1", text).entries()
     == lines[1..].count(line => not line.trim_chars(blank).is_empty())
 }
 
@@ -138,7 +138,7 @@ test "a sheet may have 200 columns" {
 }
 
 test "a tally sheet keeps a container that it lists twice" {
-  expect parse(:tally, "container,packages\nc1,0\nC-1,999999999\n") == :tally([
+  expect parse(:tally, "1", "container,packages\nc1,0\nC-1,999999999\n") == :tally([
     Tallied { container: "C1", packages: 0 },
     Tallied { container: "C1", packages: 999_999_999 },
   ])
@@ -191,7 +191,7 @@ test "a sheet needs its columns, valid CSV and a line" {
 test "an amendment's numbers are normalized as a manifest's are" {
   split = `{"type":"split","bill":"a","into":[{"bill":"a1","containers":["c 1"]}]}`
   merge = `{"type":"merge","bills":["a1"," b"],"into":"m"}`
-  contents = parse(:amendment, `{"steps":[` + "{split},{merge}" + "]}")
+  contents = parse(:amendment, "1", `{"steps":[` + "{split},{merge}" + "]}")
   expect contents == :amendment([
     :split(Split { bill: "A", into: [Part { bill: "A1", containers: ["C1"] }] }),
     :merge(Merge { bills: ["A1", "B"], into: "M" }),
@@ -217,4 +217,80 @@ test "a faulty amendment is refused" {
 test "any text is read or refused" (kind: Kind, text: Text) {
   _ = fault_in(kind, text)
   _ = fault_in(kind, "bill,container,packages\n{text}")
+  _ = fault_in(kind, "action,container,reason\nstrike,C1,{text}")
+}
+
+const fix_header = "action,container,bill,packages,new_container,reason"
+
+fn fixes_in(text: Str) -> List<Fix> {
+  :correction(correction) = parse(:correction, "k1", text) else panic("it's another kind")
+  expect correction.file == "k1"
+  correction.fixes
+}
+
+test "a correction's numbers and actions are normalized, and its reasons trimmed" {
+  lines = [
+    " Add ,c-1,a,5,, left off ",
+    "STRIKE,c 2, , , ,x",
+    ",,,,,",
+    "recount,C3,,0,,y",
+    "renumber,C4,,,c-5,z",
+  ]
+  expect fixes_in("{fix_header}\n{lines.join("\n")}") == [
+    Fix { container: "C1", effect: :add("A", 5), reason: "left off" },
+    Fix { container: "C2", effect: :strike, reason: "x" },
+    Fix { container: "C3", effect: :recount(0), reason: "y" },
+    Fix { container: "C4", effect: :renumber("C5"), reason: "z" },
+  ]
+}
+
+type Presence = filled | empty | left_out
+
+test "a correction's line needs its action's cells, and may fill no others" {
+  (action, needs) = each(
+    ("add", "bill packages"),
+    ("strike", ""),
+    ("recount", "packages"),
+    ("renumber", "new_container"),
+  )
+  var header = "container,action,reason", line = "C1,{action},x", is_valid = true
+  for (column, value) in [("bill", "A"), ("packages", "5"), ("new_container", "C2")] {
+    presence = each(Presence.all)
+    if (presence is :filled) != needs.words().has(column) { is_valid = false }
+    if presence is :left_out { continue }
+    header.add(",{column}")
+    line.add(if presence is :filled { ",{value}" } else { "," })
+  }
+
+  expect fault_in(:correction, "{header}\n\n{line}\n")
+    .starts_with(if is_valid { "none" } else { "Line 3:" })
+}
+
+test "a faulty correction is refused with its line" {
+  for (line, fault) in [
+    ("move,C1,,,,x", "the action cell isn't valid"),
+    (",C1,,,,x", "the action cell isn't valid"),
+    ("strike,TOTAL,,,,x", "the container cell isn't valid"),
+    ("renumber,C1,,,TOTAL,x", "the new_container cell isn't valid"),
+    ("add,C1,-A,1,,x", "the bill cell isn't valid"),
+    ("recount,C1,,1000000000,,x", "the packages cell isn't valid"),
+    ("strike,C1,,many,,x", "strike doesn't use the packages cell"),
+    ("strike,C1,,,, \u{a0}", "the reason cell isn't valid"),
+    ("strike,C1,,,,\"\nstrike,C2,,,,\"", "a quote opens a cell that spans lines"),
+  ] {
+    expect fault_in(:correction, "{fix_header}\nstrike,C0,,,,x\n{line}\n") == "Line 3: {fault}."
+  }
+
+  expect fault_in(:correction, "action,container\nstrike,C1\n")
+    == "Line 2: the reason cell is missing."
+  expect fault_in(:correction, "{fix_header},bill\nstrike,C1,,,,x,A\n")
+    == "The header has two columns named bill."
+  expect fault_in(:correction, fix_header) == "The file lists nothing."
+}
+
+test "a reason may have 100 characters, however many bytes they take" {
+  reason = each("x", "é", "🚢").repeat(100)
+  expect fixes_in("{fix_header}\nstrike,C1,,,, {reason} \n")[0].reason == reason
+  expect fault_in(:correction, "{fix_header}\nstrike,C1,,,,{reason}x\n")
+    == "Line 2: the reason cell isn't valid."
 }

@@ -4,7 +4,9 @@ import json
 import server/access_test { Customer }
 import server/request_search
 import server/scenarios
-import ./scenes { Call, logged_in, merge, post_agent, post_voyage, staff, terminal, with_server }
+import ./scenes {
+  Call, correction, logged_in, merge, post_agent, post_voyage, staff, terminal, with_server,
+}
 
 with scenarios
 
@@ -18,6 +20,7 @@ fn set_up_customer(name: Str) -> Customer {
   call = Call { agent, gate, path: "/voyages/{post_voyage(agent, name, code).text_at("id")}" }
   _ = call.upload("manifest/first", "bill,container,packages\n{code},{code}1,1\nB,{code}2,2\n")
   _ = call.upload("amendment/first", merge("B", code))
+  _ = call.upload("correction/first", correction(["recount,{code}2,,3,,recounted"]))
   _ = call.upload("tally/first", "container,packages\n{code}1,1\n")
   _ = call.report()
   change = json.object().put("password", "{name}2 password").put("new_password", "{name}2 password")

@@ -3,7 +3,7 @@
 // doesn't finish here, since it tries every three words in a document's path.
 import server/scenarios { Reply, TestClient }
 import ./scenes {
-  Call, agent, manifest, merge, open_call, post_voyage, staff, terminal, with_server,
+  Call, agent, correction, manifest, merge, open_call, post_voyage, staff, terminal, with_server,
 }
 
 with scenarios
@@ -34,6 +34,7 @@ fn answers_to(client: TestClient, path: Str, kinds: [Str]) -> List<Text> {
 fn upload_paperwork(call: Call) {
   expect call.upload("manifest/1", manifest).status() == 201
   expect call.upload("amendment/1", merge("A", "M")).status() == 201
+  expect call.upload("correction/1", correction(["strike,C2,,,,x"])).status() == 201
   _ = call.report()
 }
 
@@ -46,7 +47,7 @@ test "no other line or terminal can tell that a voyage exists" {
     expect call.upload("tally/1", hatch).status() == 201
     _ = call.report()
 
-    (outsider, kinds) = (each(bo, other_gate), ["manifest", "amendment", "tally"])
+    (outsider, kinds) = (each(bo, other_gate), ["manifest", "amendment", "correction", "tally"])
     with_voyage = answers_to(outsider, call.path, kinds)
     expect staff().delete(call.path).status() == 204
     expect answers_to(outsider, call.path, kinds) == with_voyage
@@ -57,7 +58,7 @@ test "a terminal can't tell whether its voyage has any paperwork" {
   with_server(() => {
     call = open_call()
     expect call.upload("tally/1", hatch).status() == 201
-    kinds = ["manifest", "amendment"]
+    kinds = ["manifest", "amendment", "correction"]
     without_paperwork = answers_to(call.gate, call.path, kinds)
     upload_paperwork(call)
     expect answers_to(call.gate, call.path, kinds) == without_paperwork

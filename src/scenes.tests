@@ -103,3 +103,8 @@ pub const manifest = "bill,container,packages\nA,C1,10\nA,C2,20\nB,C3,30\n"
 pub fn merge(bill: Str, into: Str) -> Text {
   "\{\"steps\":[\{\"type\":\"merge\",\"bills\":[\"{bill}\"],\"into\":\"{into}\"}]}"
 }
+
+// Returns a correction that has these lines.
+pub fn correction(lines: [Str]) -> Text {
+  "action,container,bill,packages,new_container,reason\n{lines.join("\n")}\n"
+}

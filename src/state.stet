@@ -146,7 +146,7 @@ pub fn State.has_arrival(self, id: Str, arrival: Str) -> Bool {
   @documents.all().under(id).values().any(document => document.arrival == arrival)
 }
 
-// The entries in the manifests and amendments that count, over all of the line's voyages.
+// The entries in the paperwork that counts, over all of the line's voyages.
 // A change sees the total that it began with, so ask before editing the documents.
 pub fn State.entries_of(self, line: Str) -> Int {
   @line_entries.get(line)
@@ -229,7 +229,7 @@ pub fn State.findings(self, id: Str) -> Findings {
   matching.reconcile(@final_bills(id), @tallies(id))
 }
 
-// Follows the voyage's manifests and amendments, in the order that they arrived.
+// Follows the voyage's manifests, amendments and corrections, in the order that they arrived.
 pub fn State.final_bills(self, id: Str) -> Bills {
   claim if succeeds {
     every container: Text {
@@ -261,6 +261,7 @@ pub fn State.final_bills(self, id: Str) -> Bills {
     match @contents_at(key) {
       :manifest(lines) => final.declare(lines)
       :amendment(steps) => final.amend(steps)
+      :correction(correction) => final.correct(correction)
       :tally(_) => {}
     }
   }

@@ -21,13 +21,20 @@ pub spec fn State.contents_of(self, id: Text) -> [Contents] {
   @keys_of(id).map(key => @contents.row(key) else :tally([]))
 }
 
-// Where these documents leave a container, or none if no manifest has it.
+// Where these documents leave a container, or none if it isn't manifested.
 spec fn place_in(documents: [Contents], container: Text) -> Place? {
   last = documents.last() else return none
-  earlier = place_in(documents[..documents.size - 1], container)
+  number = if last is :correction(correction) {
+    bills.number_before(correction.fixes, container)
+  } else {
+    container
+  }
+
+  earlier = place_in(documents[..documents.size - 1], number)
   match last {
     :manifest(lines) => bills.after_manifest(lines, container, earlier)
     :amendment(steps) => bills.after_steps(steps, earlier)
+    :correction(correction) => bills.after_fixes(correction.fixes, container, earlier)
     :tally(_) => earlier
   }
 }
