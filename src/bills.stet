@@ -5,7 +5,9 @@
 // end are the final bills.
 part bill_model, fixes
 
+import csv
 import graph
+import json { Json }
 
 pub type Packages = Int where 0 <= it <= 999_999_999
 

@@ -55,6 +55,8 @@ fn Call.rows_of(self, sheet: Str) -> List<Text> {
 
 fn Call.discrepancies(self) -> List<Text> { @rows_of("discrepancies.csv") }
 
+fn Call.record(self) -> List<Text> { @rows_of("corrections.csv") }
+
 fn is_refused(reply: Reply, status: Int, code: Str) -> Bool {
   reply.status() == status and reply.text_at("error") == code
 }
@@ -69,8 +71,25 @@ test "a correction mends the discrepancies, until it's withdrawn" {
     expect call.report().json_at("bills.0.containers.1")
       == `{"container":"C9","outcome":"matched","final_bill":"A1","original_bill":"A1","packages_declared":5,"packages_tallied":5,"times_tallied":1}`
 
+    expect call.record() == [
+      "k1,recount,C3,,C,B,30,31,recounted",
+      "k1,add,C9,,A1,A1,,5,left off",
+      "k1,strike,C2,,C,A,20,,not loaded",
+    ]
+    expect call.report().json_at("corrections")
+      == "["
+        + [
+          `{"file":"k1","action":"recount","container":"C3","bill":"C","original_bill":"B","packages_before":30,"packages_after":31,"reason":"recounted"}`,
+          `{"file":"k1","action":"add","container":"C9","bill":"A1","original_bill":"A1","packages_after":5,"reason":"left off"}`,
+          `{"file":"k1","action":"strike","container":"C2","bill":"C","original_bill":"A","packages_before":20,"reason":"not loaded"}`,
+        ].join(",")
+        + "]"
+
     expect call.withdraw("correction/k1").status() == 204
     expect call.discrepancies() == landed
+    expect call.report().json_at("corrections") == "[]"
+    expect call.agent.get("{call.path}/corrections.csv").body
+      == "\u{feff}file,action,container,new_container,bill,original_bill,packages_before,packages_after,reason\r\n"
     expect call.agent.get("{call.path}/documents/correction/k1").body == correction(mends_all)
   })
 }
@@ -80,11 +99,14 @@ test "a later amendment sees a container's new number" {
     call = landed_call()
     expect call.correct("k1", ["RENUMBER,c-2,,,c9,mistyped"]).status() == 201
     expect call.discrepancies() == ["C3,over,C,B,30,31,1", "C9,packages_missing,C,A,20,5,1"]
+    record: List<Text> = ["k1,renumber,C2,C9,C,A,20,20,mistyped"]
+    expect call.record() == record
+    expect call.report().text_at("corrections.0.new_container") == "C9"
 
     by_old = call.upload("amendment/b", amendment_of([split_step("C", "D", "C2", "E", "C3")]))
     expect is_refused(by_old, 409, "container_not_on_bill")
     by_new = call.upload("amendment/b", amendment_of([split_step("C", "D", "C9", "E", "C3")]))
-    expect by_new.status() == 201
+    expect by_new.status() == 201 and call.record() == record
     expect is_refused(call.withdraw("correction/k1"), 409, "container_not_on_bill")
   })
 }
@@ -140,21 +162,61 @@ test "a correction that can't be read is refused with its line" {
     ] {
       expect blames_line(call.correct("k1", [line]), 2)
     }
-
-    expect call.upload("correction/k1", "action,container,reason\nstrike,C2,=1+1\n").status() == 201
   })
 }
 
-test "a document can be withdrawn only if the corrections still fit" {
+test "a spreadsheet wouldn't run a reason from the record" {
+  with_server(() => {
+    call = landed_call()
+    expect call.upload("correction/k1", "action,container,reason\nstrike,C2,=1+1\n").status() == 201
+    expect call.report().text_at("corrections.0.reason") == "=1+1"
+    expect call.record() == ["k1,strike,C2,,C,A,20,,'=1+1"]
+  })
+}
+
+// Unlike the numbers of bills and containers, a name or a reason keeps its case.
+test "a spreadsheet wouldn't change a name, a number or a reason in the record" {
+  with_server(() => {
+    call = open_call()
+    _ = call.upload("manifest/m", "bill,container,packages\nMAR2701,007,999999999\n")
+    (name, reason) = (each("mar-27", "007", "-A1"), each("3 March", "1/2", "@SUM(A1)", "+A1"))
+    expect call.correct(name, ["renumber,007,,,1E5,{reason}"]).status() == 201
+    expect call.record()
+      == ["'{name},renumber,'007,'1E5,'MAR2701,'MAR2701,999999999,999999999,'{reason}"]
+  })
+}
+
+test "the record is for the sheet's readers, and is never out of date" {
+  with_server(() => {
+    call = landed_call()
+    (bo, port) = (agent("bo", "MSCU"), staff())
+    _ = call.report()
+    expect call.correct("k1", mends_all).status() == 201
+    expect is_refused(call.agent.get("{call.path}/corrections.csv"), 409, "reconciling")
+
+    _ = call.report()
+    for (client, status) in [(call.agent, 200), (port, 200), (bo, 404), (call.gate, 401)] {
+      for sheet in ["corrections.csv", "discrepancies.csv"] {
+        expect client.get("{call.path}/{sheet}").status() == status
+      }
+    }
+  })
+}
+
+test "a withdrawal changes the record, unless the corrections wouldn't then fit" {
   with_server(() => {
     call = landed_call()
     expect call.correct("k1", ["recount,C3,,31,,x"]).status() == 201
     expect call.correct("k2", ["recount,C3,,32,,y"]).status() == 201
     expect call.discrepancies().has("C3,packages_missing,C,B,32,31,1")
+    expect call.record() == ["k1,recount,C3,,C,B,30,31,x", "k2,recount,C3,,C,B,31,32,y"]
 
     expect call.withdraw("correction/k1").status() == 204
     expect call.withdraw("amendment/a").status() == 204
     expect call.discrepancies().has("C3,packages_missing,B,B,32,31,1")
+    expect call.record() == ["k2,recount,C3,,B,B,30,32,y"]
+    start([])
+    expect call.record() == ["k2,recount,C3,,B,B,30,32,y"]
     expect is_refused(call.withdraw("manifest/m"), 409, "unknown_container")
   })
 }

@@ -12,7 +12,7 @@ pub data Correction { file: Text, fixes: List<Fix> }
 pub type Action = add | strike | recount | renumber
 
 // One row of the record. `bill` had the container, or took it, at that point.
-pub data Change {
+pub data Change is Json, csv.Csv {
   file: Text,
   action: Action,
   container: Text,

@@ -11,7 +11,7 @@ import ./state { State }
 import ./voyages
 
 // Each route that names a voyage, other than those for staff. Add a case for each new one.
-pub type Question = voyage | documents | file(Kind, Text) | report | sheet | write(Kind)
+pub type Question = voyage | documents | file(Kind, Text) | report | sheet | record | write(Kind)
 
 type Answer = sent(Response) | sent_file(attachments.File) | allowed | refused(error.Error)
 
@@ -23,6 +23,7 @@ fn answer(state: State, party: Party, id: Str, question: Question) -> Answer {
       :file(kind, name) => :sent_file(documents.file_to_send(state, party, id, kind, name))
       :report => :sent(reports.report_reply(state, party, id))
       :sheet => :sent(reports.sheet_reply(state, party, id))
+      :record => :sent(reports.record_reply(state, party, id))
       :write(kind) => {
         access.check_may_write(state, party, id, kind)
         :allowed

@@ -21,6 +21,7 @@ fn answers_to(client: TestClient, path: Str, kinds: [Str]) -> List<Text> {
     "{path}/documents",
     "{path}/report",
     "{path}/discrepancies.csv",
+    "{path}/corrections.csv",
   ].map(each => client.get(each))
   replies.push(client.delete(path))
   for kind in kinds {

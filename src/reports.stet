@@ -1,4 +1,4 @@
-// Sends a voyage's report as JSON, and its discrepancies as a sheet.
+// Sends a voyage's report as JSON, and its discrepancies and its record of corrections as sheets.
 import csv
 import error
 import json { Json }
@@ -6,12 +6,14 @@ import server/http { Request, SignedIn }
 import server/sheets
 import server/verbs { Verbs }
 import ./access { Party }
+import ./bills { Change }
 import ./matching { Finding, Findings, Outcome }
 import ./state { database, is_report_of, Report, State }
 
 pub fn add_routes(edit router: http.Router<Text>) {
   router.read("GET /voyages/:id/report", show_report)
   router.read("GET /voyages/:id/discrepancies.csv", download_discrepancies)
+  router.read("GET /voyages/:id/corrections.csv", download_record)
 }
 
 fn current_report(state: State, party: Party, id: Str) -> Report {
@@ -85,6 +87,7 @@ data ReportView is Json {
   totals: Map<Text, Int>,  // The number of containers with each outcome.
   bills: List<BillView> = [],
   unmanifested: List<Row> = [],
+  corrections: Frozen<List<Change>>,
 }
 
 spec fn ReportView.rows(self) -> [Row] { @bills.flat_map(bill => bill.containers) + @unmanifested }
@@ -109,7 +112,7 @@ fn view_of(report: Report) -> ReportView {
   claim every row in result.unmanifested { row.final_bill is none }
 
   totals = Map.of(Outcome.all, outcome => ("{outcome}", 0))
-  var view = ReportView { reconciled_at: report.reconciled_at, totals }
+  var view = ReportView { reconciled_at: report.reconciled_at, totals, corrections: report.record }
   rows = sorted_rows(report.findings)
   spec all = rows
   for at, row in take rows {
@@ -164,8 +167,6 @@ pub fn sheet_reply(state: State, party: Party, id: Str) -> http.Response {
   sheets.download("discrepancies.csv", sheet)
 }
 
-// `write_record` gives a whole column one format. But :words misses a date such as MAR2701, and
-// :codes would put a ' before every container's number.
 fn write_row(edit sheet: csv.Writer, row: Row) {
   words: List<Text> = [
     row.container,
@@ -173,21 +174,53 @@ fn write_row(edit sheet: csv.Writer, row: Row) {
     row.final_bill else "",
     row.original_bill else "",
   ]
-  declared = row.packages_declared.map(count => "{count}") else ""
-  sheet.write_row_with_nulls(
-    words + [declared, "{row.packages_tallied}", "{row.times_tallied}"],
-    nulls: [],
-    kinds: words.map(word => if may_be_date(word) { csv.ColumnFormat.codes } else { :words }),
-  )
+  counts = [row.packages_declared, row.packages_tallied, row.times_tallied].map(count_cell)
+  sheet.write_row_with_nulls(words + counts, nulls: [], kinds: words.map(format_for))
+}
+
+fn download_record(caller: SignedIn<Text>, request: Request, id: Str) -> http.Response {
+  party = access.party_now(caller)
+  database.read(request, state => record_reply(state, party, id))
+}
+
+pub fn record_reply(state: State, party: Party, id: Str) -> http.Response {
+  report = current_report(state, party, id)
+  var sheet = csv.Writer.for_people(',')
+  sheet.write_header<Change>()
+  for change in report.record { write_change(edit sheet, change) }
+  sheets.download("corrections.csv", sheet)
+}
+
+fn write_change(edit sheet: csv.Writer, change: Change) {
+  cells: List<Text> = [
+    change.file,
+    change.action.name,
+    change.container,
+    change.new_container else "",
+    change.bill,
+    change.original_bill,
+    count_cell(change.packages_before),
+    count_cell(change.packages_after),
+    change.reason,
+  ]
+  sheet.write_row_with_nulls(cells, nulls: [], kinds: cells.map(format_for))
+}
+
+fn count_cell(count: Int?) -> Text { count.map(number => "{number}") else "" }
+
+// `write_record` gives a whole column one format. But :words misses a date such as MAR2701, and
+// :codes would put a ' before every container's number.
+fn format_for(cell: Str) -> csv.ColumnFormat {
+  if may_be_date(cell) { :codes } else { :words }
 }
 
 const months =
   "JANUARY FEBRUARY MARCH APRIL MAY JUNE JULY AUGUST SEPTEMBER OCTOBER NOVEMBER DECEMBER"
 
 // Whether its letters begin a month's name, and it has no more digits in a row than a year has.
-fn may_be_date(number: Str) -> Bool {
-  letters = number.bytes.filter(byte => byte.is_letter())
+fn may_be_date(cell: Str) -> Bool {
+  letters = cell.bytes.filter(byte => byte.is_letter()).upper_ascii()
   letters.size >= 3
     and months.words().any(month => month.bytes.starts_with(letters))
-    and number.bytes.split_where(byte => not byte.is_digit()).all(digits => digits.size <= 4)
+    and cell.bytes.split_where(byte => not byte.is_digit()).all(digits => digits.size <= 4)
 }
