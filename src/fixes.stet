@@ -36,6 +36,8 @@ pub fn Bills.correct(edit self, correction: Correction) {
   for fix in correction.fixes { @apply(correction.file, fix) }
 }
 
+pub fn Bills.into_record(take self) -> List<Change> { take @record }
+
 fn Bills.apply(edit self, file: Str, fix: Fix) {
   @check_fix(fix)
 

@@ -1,7 +1,7 @@
 // Takes a voyage to each of its limits. The numbers are NOTES.md's, and not the code's constants.
 import tasks
 import server/scenarios
-import ./scenes { manifest, merge, open_call, with_server }
+import ./scenes { correction, manifest, merge, open_call, with_server }
 
 with scenarios
 
@@ -51,6 +51,24 @@ test "a voyage has room for 100,000 entries of a kind, and a withdrawal frees it
   })
 }
 
+fn recounts(lines: Int) -> Text { correction(["recount,C1,,1,,x\n".repeat(lines)]) }
+
+test "corrections have their own room in a voyage" {
+  set_time_limit(5m)
+  with_server(() => {
+    call = open_call()
+    expect call.upload("manifest/1", manifest).status() == 201
+    expect call.upload("correction/large", recounts(100_001)).status() == 413
+    expect call.upload("correction/large", recounts(100_000)).status() == 201
+    expect call.upload("correction/one", recounts(1)).text_at("error") == "voyage_full"
+    expect call.upload("amendment/1", merge("A", "M")).status() == 201
+    expect call.upload("tally/1", tally_of(1)).status() == 201
+
+    expect call.withdraw("correction/large").status() == 204
+    expect call.upload("correction/one", recounts(1)).status() == 201
+  })
+}
+
 test "a sheet may have 16 MiB, and an amendment 4 MiB" {
   set_time_limit(5m)
   with_server(() => {
@@ -59,6 +77,7 @@ test "a sheet may have 16 MiB, and an amendment 4 MiB" {
       ("manifest", manifest, 16),
       ("amendment", merge("A", "M"), 4),
       ("tally", tally_of(1), 16),
+      ("correction", correction(["strike,C1,,,,x"]), 16),
     ]
     for (kind, text, mebibytes) in files {
       // Spaces after the last value are ignored.

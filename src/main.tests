@@ -37,13 +37,8 @@ fn set_up_customer(name: Str) -> Customer {
 test "each route keeps shipping lines apart" {
   set_time_limit(5m)
 
-  access_test.run(with_server, set_up_customer, [
-    // Any line may call at any terminal.
-    :shared_input("POST /voyages", "terminal"),
-    // A line may name its own correction anything, even another line's id. Its own record then has
-    // that name, which this test would take for a row of the other line's.
-    :shared_input("PUT /voyages/:id/documents/correction/:name", "name"),
-  ])
+  // Any line may call at any terminal.
+  access_test.run(with_server, set_up_customer, [:shared_input("POST /voyages", "terminal")])
 }
 
 test "no sequence of requests breaks a rule" (seed: request_search.Seed) {

@@ -10,8 +10,14 @@ import ./bills { Change }
 import ./matching { Finding, Findings, Outcome }
 import ./state { database, is_report_of, Report, State }
 
+// The largest report has 300,000 containers and 100,000 corrections, in 150 MB of JSON.
+const max_report_memory = 512 << 20
+
 pub fn add_routes(edit router: http.Router<Text>) {
-  router.read("GET /voyages/:id/report", show_report)
+  router.with(http.Options { memory: max_report_memory }, group => {
+    group.read("GET /voyages/:id/report", show_report)
+  })
+
   router.read("GET /voyages/:id/discrepancies.csv", download_discrepancies)
   router.read("GET /voyages/:id/corrections.csv", download_record)
 }
@@ -87,7 +93,7 @@ data ReportView is Json {
   totals: Map<Text, Int>,  // The number of containers with each outcome.
   bills: List<BillView> = [],
   unmanifested: List<Row> = [],
-  corrections: Frozen<List<Change>>,
+  corrections: List<Change>,
 }
 
 spec fn ReportView.rows(self) -> [Row] { @bills.flat_map(bill => bill.containers) + @unmanifested }
@@ -97,7 +103,7 @@ spec fn ReportView.times_shown(self, container: Text) -> Int {
     + times_shown(@unmanifested, container)
 }
 
-fn view_of(report: Report) -> ReportView {
+fn view_of(report: Report, take corrections: List<Change>) -> ReportView {
   // Each container that was found is shown once, as it was found, and no other is.
   claim every row in result.rows() { is_true_row(row, report.findings) }
   claim every container: Text {
@@ -112,7 +118,7 @@ fn view_of(report: Report) -> ReportView {
   claim every row in result.unmanifested { row.final_bill is none }
 
   totals = Map.of(Outcome.all, outcome => ("{outcome}", 0))
-  var view = ReportView { reconciled_at: report.reconciled_at, totals, corrections: report.record }
+  var view = ReportView { reconciled_at: report.reconciled_at, totals, corrections }
   rows = sorted_rows(report.findings)
   spec all = rows
   for at, row in take rows {
@@ -151,7 +157,8 @@ fn show_report(caller: SignedIn<Text>, request: Request, id: Str) -> http.Respon
 }
 
 pub fn report_reply(state: State, party: Party, id: Str) -> http.Response {
-  http.json_of(200, view_of(current_report(state, party, id)))
+  report = current_report(state, party, id)
+  http.json_of(200, view_of(report, state.record(id)))
 }
 
 fn download_discrepancies(caller: SignedIn<Text>, request: Request, id: Str) -> http.Response {
@@ -184,10 +191,10 @@ fn download_record(caller: SignedIn<Text>, request: Request, id: Str) -> http.Re
 }
 
 pub fn record_reply(state: State, party: Party, id: Str) -> http.Response {
-  report = current_report(state, party, id)
+  _ = current_report(state, party, id)  // It's sent to the same readers, and at the same times.
   var sheet = csv.Writer.for_people(',')
   sheet.write_header<Change>()
-  for change in report.record { write_change(edit sheet, change) }
+  for change in state.record(id) { write_change(edit sheet, change) }
   sheets.download("corrections.csv", sheet)
 }
 

@@ -89,11 +89,7 @@ pub DocumentIndexes is store.Indexes<(Text, Text, Text), Document> {
 // A voyage that's waiting to be reconciled. It gets a new `revision` whenever its documents change.
 pub data Pending { line: Text, revision: Text }
 
-pub data Report {
-  reconciled_at: Moment,
-  findings: Frozen<Findings>,
-  record: Frozen<List<Change>> = Frozen.of([]),
-}
+pub data Report { reconciled_at: Moment, findings: Frozen<Findings> }
 
 pub type State {
   pub agents: store.Table<Text, Agent> = store.Table(),      // by member id
@@ -185,33 +181,25 @@ pub fn State.request_report(edit self, edit tx: Tx, id: Str) {
   @pending.put(id, Pending { line: voyage.line, revision: tx.new_id() })
 }
 
-// A voyage's findings and its record of corrections, with the state that they were worked out from.
-pub type Reconciled {
-  id: Text,
-  snapshot: Frozen<State>,
-  findings: Frozen<Findings>,
-  record: Frozen<List<Change>>,
-}
+// A voyage's findings, with the state that they were worked out from.
+pub type Reconciled { id: Text, snapshot: Frozen<State>, findings: Frozen<Findings> }
   claim is_report_of(@findings, @snapshot.contents_of(@id))
 
 pub fn Reconciled.new(snapshot: Frozen<State>, id: Str) -> Reconciled {
-  (findings, record) = snapshot.findings(id) catch _ {
-    panic("only bills that can be followed are saved")
-  }
-
-  Reconciled { id, snapshot, findings: Frozen.of(findings), record: Frozen.of(record) }
+  findings = snapshot.findings(id) catch _ { panic("only bills that can be followed are saved") }
+  Reconciled { id, snapshot, findings: Frozen.of(findings) }
 }
 
 // Drops the findings if the voyage has changed, or been deleted, since their snapshot.
 pub fn State.save_report(edit self, reconciled: Reconciled, now: Moment) {
-  Reconciled { id, snapshot, findings, record } = reconciled
+  Reconciled { id, snapshot, findings } = reconciled
   pending = @pending.get(id) else return
   if snapshot.pending.get(id) != pending { return }
 
   // A proof can't know that a revision is never given twice, so it relies on this test.
   if not @has_same_contents(snapshot, id) { panic("new contents always get a new revision") }
   @pending.remove(id)
-  @reports.insert(id, Report { reconciled_at: now, findings, record })
+  @reports.insert(id, Report { reconciled_at: now, findings })
 }
 
 fn State.has_same_contents(self, other: State, id: Str) -> Bool {
@@ -221,13 +209,13 @@ fn State.has_same_contents(self, other: State, id: Str) -> Bool {
   keys == other.content_keys(id) and keys.all(key => @contents.get(key) == other.contents.get(key))
 }
 
-// Reconciles the voyage's documents as they are now, and returns the record of corrections too.
-pub fn State.findings(self, id: Str) -> (Findings, List<Change>) {
-  claim if succeeds { is_report_of(result.0, @contents_of(id)) }
+// Reconciles the voyage's documents as they are now.
+pub fn State.findings(self, id: Str) -> Findings {
+  claim if succeeds { is_report_of(result, @contents_of(id)) }
 
   // A container is called short only if no stored tally of this voyage has it.
   claim if succeeds {
-    every container, finding in result.0 {
+    every container, finding in result {
       if finding.outcome() is :short {
         every arrival: Text {
           if @contents.row((id, arrival)) is some(:tally(sheet)) {
@@ -238,8 +226,7 @@ pub fn State.findings(self, id: Str) -> (Findings, List<Change>) {
     }
   }
 
-  final = @final_bills(id)
-  (matching.reconcile(final, @tallies(id)), final.record)
+  matching.reconcile(@final_bills(id), @tallies(id))
 }
 
 // Follows the voyage's manifests, amendments and corrections, in the order that they arrived.
@@ -280,6 +267,15 @@ pub fn State.final_bills(self, id: Str) -> Bills {
   }
 
   final
+}
+
+// The record of the voyage's corrections. It isn't saved with the report, which would hold each
+// reason in memory twice, and could be too large for one change.
+pub fn State.record(self, id: Str) -> List<Change> {
+  corrections = @documents.all().under((id, Kind.correction.name)).values()
+  if corrections.all(document => document.withdrawn_at is not none) { return [] }
+  final = @final_bills(id) catch _ { panic("only bills that can be followed are saved") }
+  final.into_record()
 }
 
 // Returns the lines of all of the voyage's tally sheets.

@@ -11,7 +11,8 @@ data Session is Json { token: Text }
 data IssuedKey is Json { key: Text }
 data Voyage is Json { id: Text }
 data Totals { matched: Int = 0, short: Int = 0, over: Int = 0, unmanifested: Int = 0 }
-data Report is Json { totals: Totals }
+data Change { action: Text }
+data Report is Json { totals: Totals, corrections: List<Change> }
 
 const password = "a long password"
 const most = 100_000  // A voyage's limit for each kind of document.
@@ -58,19 +59,26 @@ fn upload(by: web.Client, id: Str, kind: Str, name: Str, text: Str, expected: In
   if status != expected { panic("an upload got the wrong status") }
 }
 
-fn await_totals(agent: web.Client, id: Str, expected: Totals) {
+fn await_totals(agent: web.Client, id: Str, expected: Totals, corrections: Int = 0) {
   began = Clock.monotonic()
-  get = web.Request { max_body: 100 << 20 }
+  get = web.Request { max_body: 200 << 20 }
   while agent.send("/voyages/{id}/report", get).status() == some(409) {
     if Clock.monotonic() - began > 1m { panic("the voyage wasn't reconciled") }
     _ = tasks.sleep(100ms)
   }
 
   report = agent.request("/voyages/{id}/report", get).body
-  if json.decode<Report>(report).totals != expected { panic("the totals are wrong") }
+  decoded = json.decode<Report>(report)
+  if decoded.totals != expected { panic("the totals are wrong") }
   sheet = agent.request("/voyages/{id}/discrepancies.csv", get).body
   if sheet.count(byte => byte == '\n') != 1 + expected.short + expected.unmanifested {
     panic("the sheet has the wrong number of lines")
+  }
+
+  record = agent.request("/voyages/{id}/corrections.csv", get).body
+  if decoded.corrections.size != corrections
+      or record.count(byte => byte == '\n') != 1 + corrections {
+    panic("the record has the wrong number of rows")
   }
 
   Console.print(
@@ -92,9 +100,9 @@ fn merge_step(from: Str, into: Str) -> Text {
   json.object().put("type", "merge").put("bills", [from]).put("into", into).finish()
 }
 
-// The largest report: every container has its own bill and is short, and as many are unmanifested.
-fn upload_widest(agent: web.Client, gate: web.Client) -> Text {
-  id = open_voyage(agent, "widest")
+// The widest report: every container has its own bill and is short, and as many are unmanifested.
+fn upload_widest(agent: web.Client, gate: web.Client, number: Str) -> Text {
+  id = open_voyage(agent, number)
   goods = "x".repeat(99)  // This brings the file close to 16 MiB.
   manifest = sheet_of(
     "bill,container,packages,goods",
@@ -120,6 +128,21 @@ fn upload_widest(agent: web.Client, gate: web.Client) -> Text {
     expected: 413,
   )
   id
+}
+
+const fix_header = "action,container,bill,packages,new_container,reason"
+
+// The largest record: as many containers again are added, with the longest names and reasons.
+fn add_most(agent: web.Client, id: Str, reason_letter: Str) {
+  (files, reason) = (4, reason_letter.repeat(100))
+  for file in 0..files {
+    added = sheet_of(fix_header, most / files, i => {
+      number = i * files + file
+      "add,{container(2 * most + number)},{bill(number)},999999999,,{reason}"
+    })
+
+    upload(agent, id, "correction", "{file}".repeat(100), added)
+  }
 }
 
 // The longest chain: one bill has every container, and is merged into another again and again.
@@ -195,8 +218,14 @@ fn main() {
   one_line = "bill,container,packages\nA,C1,1\n"
   upload(rival, one_more, "manifest", "1", one_line, expected: 403)
 
-  widest = upload_widest(agent, gate)
-  await_totals(agent, widest, Totals { short: most, unmanifested: most })
+  // One of these takes the most bytes in JSON, and the other in memory.
+  for at, reason_letter in ["\u{1}", "🚢"] {
+    widest = upload_widest(agent, gate, "widest {at}")
+    await_totals(agent, widest, Totals { short: most, unmanifested: most })
+    add_most(agent, widest, reason_letter)
+    await_totals(agent, widest, Totals { short: 2 * most, unmanifested: most }, corrections: most)
+  }
+
   split = upload_split(agent)
   deepest = upload_deepest(agent, gate)
 
@@ -206,6 +235,16 @@ fn main() {
   upload(rival, one_more, "manifest", "1", one_line, expected: 403)
   await_totals(agent, deepest, Totals { matched: most })
   await_totals(agent, split, Totals { short: most - 2 })
+
+  // Each of these has to be found on one bill of 100,000, at the end of the longest chain.
+  upload(
+    agent,
+    deepest,
+    "correction",
+    "1",
+    sheet_of(fix_header, most, i => "strike,{container(i)},,,,x"),
+  )
+  await_totals(agent, deepest, Totals { unmanifested: most }, corrections: most)
 
   if exec.stop(server, :term, 10s) is not :exited(0) { panic("the server didn't stop cleanly") }
 }
