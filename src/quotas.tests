@@ -4,7 +4,7 @@ import server/attachments
 import server/scenarios { Reply, start }
 import ./main
 import ./scenes {
-  Call, agent, merge, open_call, post_voyage, staff, terminal, with_quotas, with_server,
+  Call, agent, correction, merge, open_call, post_voyage, staff, terminal, with_quotas, with_server,
 }
 
 with scenarios
@@ -142,12 +142,30 @@ test "the server doesn't start unless LINE_ENTRIES is a positive whole number" {
 // another's.
 type Lines = Int where 1 <= it <= 4
 type Limit = Int where 1 <= it <= 9
-type Action = declare(Lines) | amend | tally(Lines) | resend | withdraw | delete | restart(Limit)
+
+type Action =
+  | declare(Lines)
+  | amend
+  | recount(Lines)
+  | tally(Lines)
+  | resend
+  | withdraw
+  | delete
+  | restart(Limit)
+
 data Turn { voyage: Int where 0 <= it < 4, action: Action, choice: u8 }
 type Turns = List<Turn> where it.size <= 20
 
-// A file that counts. A manifest `offers` its first bill, and an amendment `merges` it.
-data File { path: Text, text: Text, entries: Int, offers: Text? = none, merges: Text? = none }
+// A file that counts. A manifest `offers` its first bill, an amendment `merges` it, and a
+// correction `recounts` its container.
+data File {
+  path: Text,
+  text: Text,
+  entries: Int,
+  offers: Text? = none,
+  merges: Text? = none,
+  recounts: Text? = none,
+}
 
 type Port { calls: List<Call>, files: [List<File>; 4], limit: Int }
 
@@ -186,13 +204,23 @@ fn Port.play(edit self, turn: Turn, number: Int) {
         @upload(at, File { path, text, entries: 2, merges: bill })
       }
     }
+    :recount(lines) => {
+      (path, bill) = ("correction/{number}", files.filter_map(file => file.offers).last())
+      text = correction(["recount,{(bill else "B1").replace("B", "C")},,2,,x\n".repeat(lines)])
+      if bill is none {
+        expect call.upload(path, text).text_at("error") == "unknown_container"
+      } else {
+        @upload(at, File { path, text, entries: lines, recounts: bill })
+      }
+    }
     :resend => if not files.is_empty() {
       file = files[turn.choice % files.size]
       expect call.upload(file.path, file.text).status() == 200
     }
     :withdraw => if not files.is_empty() {
       file = files[turn.choice % files.size]
-      is_needed = file.offers is some(bill) and not open_bills.has(bill)
+      is_needed = file.offers is some(bill)
+        and (not open_bills.has(bill) or files.any(each => each.recounts == bill))
       expect call.withdraw(file.path).status() == if is_needed { 409 } else { 204 }
       if not is_needed { @files[at].retain(each => each != file) }
     }
