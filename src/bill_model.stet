@@ -3,7 +3,7 @@
 part of bills
 
 // A manifest's line, and the open bill that has it.
-pub spec data Place { bill: Text, cargo: Cargo }
+pub data Place { bill: Text, cargo: Cargo }
 
 pub spec fn carries(open: Map<Text, List<Cargo>>, bill: Text, cargo: Cargo) -> Bool {
   open.get(bill) is some(load) and load.has(cargo)
@@ -55,6 +55,8 @@ pub spec fn after_steps(steps: [Step], place: Place?) -> Place? {
 
 // The number that a container had before these lines of a correction.
 pub spec fn number_before(fixes: [Fix], container: Text) -> Text {
+  claim result == container or result.size <= Size.max_items()
+
   last = fixes.last() else return container
   number_before(fixes[..fixes.size - 1], number_before_fix(last, container))
 }
@@ -83,6 +85,62 @@ pub spec fn after_fixes(fixes: [Fix], container: Text, place: Place?) -> Place? 
   last = fixes.last() else return place
   earlier = after_fixes(fixes[..fixes.size - 1], number_before_fix(last, container), place)
   after_fix(last, container, earlier)
+}
+
+// The record's row for a line, given where its container was just before it.
+pub spec fn change_for(file: Text, fix: Fix, place: Place?) -> Change {
+  row = Change {
+    file,
+    action: :recount,
+    container: fix.container,
+    new_container: none,
+    bill: place?.bill else "",
+    original_bill: place?.cargo.original else "",
+    packages_before: place?.cargo.packages,
+    packages_after: place?.cargo.packages,
+    reason: fix.reason,
+  }
+
+  match fix.effect {
+    :add(bill, packages) => Change {
+      ..row,
+      action: :add,
+      bill,
+      original_bill: bill,
+      packages_after: packages,
+    }
+    :strike => Change { ..row, action: :strike, packages_after: none }
+    :recount(packages) => Change { ..row, packages_after: packages }
+    :renumber(number) => Change { ..row, action: :renumber, new_container: number }
+  }
+}
+
+// What someone who reads the record would add to an amount.
+pub spec fn net_change(record: [Change], measure: Measure) -> Int {
+  record.sum(
+    row => side_of(row, row.new_container else row.container, row.packages_after, measure)
+      - side_of(row, row.container, row.packages_before, measure)
+  )
+}
+
+spec fn side_of(row: Change, container: Text, packages: Packages?, measure: Measure) -> Int {
+  count = packages else return 0
+  weight(Cargo { container, packages: count, original: row.original_bill }, measure)
+}
+
+// Where a container is once the lines in `done` have been taken on these bills.
+pub spec fn Bills.place_after(self, done: [Fix], container: Text) -> Place? {
+  after_fixes(done, container, place_of(@open, number_before(done, container)))
+}
+
+// Whether `fix` may be taken on these bills, once the lines in `done` have been.
+spec fn Bills.allows_fix(self, done: [Fix], fix: Fix) -> Bool {
+  is_manifested = @place_after(done, fix.container) is not none
+  match fix.effect {
+    :add(bill, _) => @open.has(bill) and not is_manifested
+    :strike | :recount(_) => is_manifested
+    :renumber(number) => is_manifested and @place_after(done, number) is none
+  }
 }
 
 // Whether these are the `earlier` bills after one step.

@@ -56,6 +56,7 @@ pub type Bills {
   claim every container: Text {
     @manifested.has(container) == (place_of(@open, container) is not none)
   }
+  claim is_indexed(@open, @manifested, @lots)
   // A bill that has been replaced holds no cargo.
   claim every bill, _ in @replaced { not @open.has(bill) }
   // No chain of amendments loops, since each link leads to a bill that was replaced later, or not
@@ -66,6 +67,20 @@ pub type Bills {
       if @replaced.get(next) is some(later) { later.turn > replacement.turn }
     }
   }
+
+// Whether each container's slot leads to it.
+spec fn is_indexed(open: Map<Text, List<Cargo>>, slots: Map<Text, Slot>, lots: [Text]) -> Bool {
+  every bill, load in open { is_lot_of(bill, load, slots, lots) }
+}
+
+spec fn is_lot_of(bill: Text, load: [Cargo], slots: Map<Text, Slot>, lots: [Text]) -> Bool {
+  every at, cargo in load {
+    slots.get(cargo.container) is some(slot)
+      and slot.position == at
+      and slot.lot == slots.get(load[0].container)?.lot
+      and lots.get(slot.lot) == bill
+  }
+}
 
 // The amounts that amendments conserve: an original bill's containers, its packages, and the
 // number of times that a container is listed.
@@ -90,6 +105,7 @@ pub spec fn total(open: Map<Text, List<Cargo>>, measure: Measure) -> Int {
 pub fn Bills.new() -> Bills {
   claim every measure: Measure { total(result.open, measure) == 0 }
   claim every container: Text { place_of(result.open, container) is none }
+  claim result.record.is_empty()
 
   Bills {}
 }
@@ -139,6 +155,11 @@ fn Bills.add(edit self, bill: Str, cargo: Cargo) {
   }
 
   claim succeeds == (place_of(old @open, cargo.container) is none)
+  claim if succeeds {
+    every other: Text {
+      @open.has(other) == (other == bill or (old @open).has(other))
+    }
+  }
 
   @check_free(cargo.container)
   stow(edit @open, edit @manifested, edit @lots, bill, cargo)
@@ -172,6 +193,10 @@ spec fn keeps_history(earlier: Map<Text, Replacement>, later: Map<Text, Replacem
 pub fn Bills.amend(edit self, steps: [Step]) {
   claim every measure: Measure { total(@open, measure) == total(old @open, measure) }
   claim keeps_history(old @replaced, @replaced)
+
+  claim every bill: Text {
+    if (old self).has_replaced(bill) { @has_replaced(bill) }
+  }
 
   // With the claims on Bills, this means that steps which loop are never accepted.
   claim if succeeds {
@@ -241,9 +266,13 @@ fn Bills.merge_bill(edit self, bill: Str, into: Str) {
   claim succeeds == ((old @open).has(bill) and into != bill and not (old @replaced).has(into))
 
   @check_replacement(bill, [into])
-  load = @open.swap_remove(bill) else panic("the bill was found to be open")
-  load_onto(edit @open, edit @manifested, edit @lots, into, load)
+  move_load(edit @open, edit @manifested, edit @lots, bill, into)
   @replaced[bill] = Replacement { turn: @replaced.size, successors: [into] }
+  prove every container: Text {
+    if place_of(old @open, container) is some(from) {
+      carries(@open, if from.bill == bill { into } else { from.bill }, from.cargo)
+    }
+  }
 }
 
 fn Bills.split(edit self, split: Split) {
@@ -258,6 +287,11 @@ fn Bills.split(edit self, split: Split) {
   part_of = assign_parts(@open[split.bill], split.into)
   load = @open.swap_remove(split.bill) else panic("the bill was found to be open")
   for at, cargo in load {
+    invariant is_indexed(@open, @manifested, @lots)
+    invariant every container: Text {
+      @manifested.has(container) == (old @manifested).has(container)
+    }
+
     invariant every measure: Measure {
       total(@open, measure) + amount(load[at..], measure) == total(old @open, measure)
     }
@@ -392,6 +426,26 @@ fn stow(
   bill: Str,
   cargo: Cargo,
 ) {
+  proved require is_indexed(open, slots, lots)
+  proved require every other: Text, each: Cargo {
+    if carries(open, other, each) { each.container != cargo.container }
+  }
+
+  claim is_indexed(open, slots, lots)
+  claim every container: Text {
+    slots.has(container) == (container == cargo.container or (old slots).has(container))
+  }
+
+  claim every measure: Measure {
+    total(open, measure) == total(old open, measure) + weight(cargo, measure)
+  }
+
+  claim every other: Text { open.has(other) == (other == bill or (old open).has(other)) }
+  claim every other: Text, each: Cargo {
+    carries(open, other, each)
+      == (carries(old open, other, each) or (other == bill and each == cargo))
+  }
+
   edit load = open.get_or_insert(bill, [])
   lot = if load.first() is some(first) { slots[first.container].lot } else { lots.size }
   if load.is_empty() { lots.push(bill) }
@@ -399,30 +453,51 @@ fn stow(
   load.push(cargo)
 }
 
-// Adds all of a replaced bill's cargo to another bill, which it opens if need be.
-fn load_onto(
+// Closes a bill and gives all of its cargo to another, which it opens if need be.
+fn move_load(
   edit open: Map<Text, List<Cargo>>,
   edit slots: Map<Text, Slot>,
   edit lots: List<Text>,
-  bill: Str,
-  take added: List<Cargo>,
+  from: Str,
+  into: Str,
 ) {
-  claim every measure: Measure {
-    total(open, measure) == total(old open, measure) + amount(old added, measure)
+  proved require is_indexed(open, slots, lots) and from != into
+  claim is_indexed(open, slots, lots)
+  claim every container: Text { slots.has(container) == (old slots).has(container) }
+  claim every measure: Measure { total(open, measure) == total(old open, measure) }
+  claim every bill: Text {
+    open.has(bill) == (bill == into or (bill != from and (old open).has(bill)))
   }
 
-  claim every other: Text { open.has(other) == (other == bill or (old open).has(other)) }
-  claim every other: Text, cargo: Cargo {
-    carries(open, other, cargo)
-      == (carries(old open, other, cargo) or (other == bill and (old added).has(cargo)))
+  claim every bill: Text, cargo: Cargo {
+    carries(open, bill, cargo)
+      == ((bill != from and carries(old open, bill, cargo))
+        or (bill == into and carries(old open, from, cargo)))
   }
+
+  var moved = open.swap_remove(from) else panic("the bill was found to be open")
 
   // Moving the shorter list keeps a long chain of merges from taking quadratic time.
-  edit load = open.get_or_insert(bill, [])
-  if load.size < added.size {
-    swap(edit load, edit added)
-    lots[slots[load[0].container].lot] = bill
+  edit load = open.get_or_insert(into, [])
+  if load.size < moved.size {
+    swap(edit load, edit moved)
+    lots[slots[load[0].container].lot] = into
   }
 
-  for cargo in added { stow(edit open, edit slots, edit lots, bill, cargo) }
+  spec kept = open
+  for at, cargo in moved {
+    invariant is_indexed(open, slots, lots)
+    invariant every container: Text { slots.has(container) == (old slots).has(container) }
+    invariant every measure: Measure {
+      total(open, measure) == total(kept, measure) + amount(moved[..at], measure)
+    }
+
+    invariant every bill: Text { open.has(bill) == kept.has(bill) }
+    invariant every bill: Text, each: Cargo {
+      carries(open, bill, each)
+        == (carries(kept, bill, each) or (bill == into and moved[..at].has(each)))
+    }
+
+    stow(edit open, edit slots, edit lots, into, cargo)
+  }
 }

@@ -33,12 +33,95 @@ table Effect.action(self) -> Action {
 
 // Takes a correction's lines in order. If one is refused, those before it stay done.
 pub fn Bills.correct(edit self, correction: Correction) {
-  for fix in correction.fixes { @apply(correction.file, fix) }
+  spec fixes = correction.fixes
+  claim identical(@replaced, old @replaced)
+  claim if succeeds {
+    every container: Text {
+      place_of(@open, container) == (old self).place_after(fixes, container)
+    }
+  }
+
+  // The record gains one row for each line.
+  claim if succeeds {
+    @record
+      == old @record + range_list(0, fixes.size).map(
+        at => change_for(
+          correction.file,
+          fixes[at],
+          (old self).place_after(fixes[..at], fixes[at].container),
+        )
+      )
+  }
+
+  // A valid correction is never refused, and no other is accepted.
+  claim succeeds == every at in 0..fixes.size { (old self).allows_fix(fixes[..at], fixes[at]) }
+
+  // Nothing is corrected unseen.
+  claim if succeeds {
+    every measure: Measure {
+      total(@open, measure) - net_change(@record, measure)
+        == total(old @open, measure) - net_change(old @record, measure)
+    }
+  }
+
+  // A container that no line names stays as it was.
+  claim if succeeds {
+    every container: Text {
+      if every fix in fixes {
+        fix.container != container and fix.effect != :renumber(container)
+      } {
+        place_of(@open, container) == place_of(old @open, container)
+      }
+    }
+  }
+
+  for at, fix in correction.fixes {
+    invariant every container: Text {
+      place_of(@open, container) == (old self).place_after(fixes[..at], container)
+    }
+
+    invariant every bill: Text { @open.has(bill) == (old @open).has(bill) }
+    invariant @record
+      == old @record + range_list(0, at).map(
+        i => change_for(
+          correction.file,
+          fixes[i],
+          (old self).place_after(fixes[..i], fixes[i].container),
+        )
+      )
+
+    prove @allows_fix([], fix) == (old self).allows_fix(fixes[..at], fix)
+    @apply(correction.file, fix)
+  }
 }
 
 pub fn Bills.into_record(take self) -> List<Change> { take @record }
 
 fn Bills.apply(edit self, file: Str, fix: Fix) {
+  claim identical(@replaced, old @replaced)
+  claim succeeds == (old self).allows_fix([], fix)
+  claim if succeeds {
+    every bill: Text { @open.has(bill) == (old @open).has(bill) }
+  }
+
+  claim if succeeds {
+    every container: Text {
+      place_of(@open, container)
+        == after_fix(fix, container, place_of(old @open, number_before_fix(fix, container)))
+    }
+  }
+
+  claim if succeeds {
+    @record == old @record + [change_for(file, fix, place_of(old @open, fix.container))]
+  }
+
+  claim if succeeds {
+    every measure: Measure {
+      total(@open, measure) - net_change(@record, measure)
+        == total(old @open, measure) - net_change(old @record, measure)
+    }
+  }
+
   @check_fix(fix)
 
   // The container comes off its bill, and goes back on as it should be.
@@ -86,6 +169,17 @@ fn Fix.applied_to(self, before: Cargo?) -> Cargo? {
 
 // Takes a manifested container off its bill, which stays open. Returns the bill and the cargo.
 fn Bills.unload(edit self, container: Str) -> (Text, Cargo) {
+  claim identical(@replaced, old @replaced)
+  claim place_of(old @open, container) == Place { bill: result.0, cargo: result.1 }
+  claim every bill: Text { @open.has(bill) == (old @open).has(bill) }
+  claim every measure: Measure {
+    total(@open, measure) == total(old @open, measure) - weight(result.1, measure)
+  }
+
+  claim every other: Text {
+    place_of(@open, other) == if other == container { none } else { place_of(old @open, other) }
+  }
+
   slot = @manifested.swap_remove(container) else panic("the container was found to be manifested")
   bill = @lots[slot.lot]
   edit load = @open[bill]

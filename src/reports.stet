@@ -116,6 +116,7 @@ fn view_of(report: Report, take corrections: List<Change>) -> ReportView {
   }
 
   claim every row in result.unmanifested { row.final_bill is none }
+  claim result.corrections == old corrections
 
   totals = Map.of(Outcome.all, outcome => ("{outcome}", 0))
   var view = ReportView { reconciled_at: report.reconciled_at, totals, corrections }

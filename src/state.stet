@@ -6,7 +6,7 @@ import server/api_keys
 import server/attachments
 import server/saved_state { Tx }
 import server/store
-import ./bills { Bills, Change, Place, Step }
+import ./bills { Bills, Change, Measure, Place, Step }
 import ./formats { Contents, Kind }
 import ./matching { Findings, Tallied }
 
@@ -238,12 +238,27 @@ pub fn State.final_bills(self, id: Str) -> Bills {
   }
 
   claim if succeeds { @has_no_loop(id) }
+  claim if succeeds { result.record == record_in(@contents_of(id)) }
+
+  // Nothing is corrected unseen: the final bills have what was declared, plus the record's changes.
+  claim if succeeds {
+    every measure: Measure {
+      bills.total(result.open, measure)
+        == declared_in(@contents_of(id), measure) + bills.net_change(result.record, measure)
+    }
+  }
 
   spec documents = @contents_of(id)
   var final = Bills.new()
   for at, key in @content_keys(id) {
     invariant every container: Text {
       bills.place_of(final.open, container) == place_in(documents[..at], container)
+    }
+
+    invariant final.record == record_in(documents[..at])
+    invariant every measure: Measure {
+      bills.total(final.open, measure)
+        == declared_in(documents[..at], measure) + bills.net_change(final.record, measure)
     }
 
     invariant every done in documents[..at] {
@@ -272,8 +287,20 @@ pub fn State.final_bills(self, id: Str) -> Bills {
 // The record of the voyage's corrections. It isn't saved with the report, which would hold each
 // reason in memory twice, and could be too large for one change.
 pub fn State.record(self, id: Str) -> List<Change> {
+  claim if @is_valid() { result == record_in(@contents_of(id)) }
+
   corrections = @documents.all().under((id, Kind.correction.name)).values()
-  if corrections.all(document => document.withdrawn_at is not none) { return [] }
+  if corrections.all(document => document.withdrawn_at is not none) {
+    prove every name: Text {
+      if @documents.row((id, "correction", name)) is some(document) {
+        document.withdrawn_at is not none
+      }
+    }
+
+    proof no_corrections(self, id)
+    return []
+  }
+
   final = @final_bills(id) catch _ { panic("only bills that can be followed are saved") }
   final.into_record()
 }

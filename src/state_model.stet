@@ -39,6 +39,29 @@ spec fn place_in(documents: [Contents], container: Text) -> Place? {
   }
 }
 
+// A row for each line of these documents' corrections, in order.
+pub spec fn record_in(documents: [Contents]) -> [Change] {
+  claim if every document in documents { document is not :correction(_) } { result.size == 0 }
+
+  last = documents.last() else return []
+  earlier = documents[..documents.size - 1]
+  :correction(correction) = last else return record_in(earlier)
+  record_in(earlier) + range_list(0, correction.fixes.size).map(at => {
+    (done, fix) = (correction.fixes[..at], correction.fixes[at])
+    found = place_in(earlier, bills.number_before(done, fix.container))
+    bills.change_for(correction.file, fix, bills.after_fixes(done, fix.container, found))
+  })
+}
+
+// How much the manifests among these documents declared.
+pub spec fn declared_in(documents: [Contents], measure: Measure) -> Int {
+  documents.sum(document => if document is :manifest(lines) {
+    bills.amount(lines, measure)
+  } else {
+    0
+  })
+}
+
 spec fn tally_lines(documents: [Contents]) -> [Tallied] {
   documents.flat_map(document => if document is :tally(sheet) { sheet } else { [] })
 }
@@ -172,5 +195,28 @@ proof fn same_rows(a: State, b: State, id: Text) {
     identical(a.contents.row((id, arrival)), b.contents.row((id, arrival)))
   } {
     same_members_sorted(a.keys_of(id), b.keys_of(id), (x, y) => x < y)
+  }
+}
+
+// A voyage's list of documents shows whether it has any corrections.
+proof fn no_corrections(state: State, id: Text) {
+  require every name: Text {
+    if state.documents.row((id, "correction", name)) is some(document) {
+      document.withdrawn_at is not none
+    }
+  }
+
+  claim if state.is_valid() {
+    every contents in state.contents_of(id) { contents is not :correction(_) }
+  }
+
+  if state.is_valid() {
+    prove every arrival: Text {
+      state.contents.row((id, arrival)) is not some(:correction(_))
+    }
+
+    prove every contents in state.contents_of(id) { contents is not :correction(_) } by {
+      unfold state.contents_of(id)
+    }
   }
 }
