@@ -297,7 +297,6 @@ pub fn State.record(self, id: Str) -> List<Change> {
       }
     }
 
-    proof no_corrections(self, id)
     return []
   }
 

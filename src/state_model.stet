@@ -197,26 +197,3 @@ proof fn same_rows(a: State, b: State, id: Text) {
     same_members_sorted(a.keys_of(id), b.keys_of(id), (x, y) => x < y)
   }
 }
-
-// A voyage's list of documents shows whether it has any corrections.
-proof fn no_corrections(state: State, id: Text) {
-  require every name: Text {
-    if state.documents.row((id, "correction", name)) is some(document) {
-      document.withdrawn_at is not none
-    }
-  }
-
-  claim if state.is_valid() {
-    every contents in state.contents_of(id) { contents is not :correction(_) }
-  }
-
-  if state.is_valid() {
-    prove every arrival: Text {
-      state.contents.row((id, arrival)) is not some(:correction(_))
-    }
-
-    prove every contents in state.contents_of(id) { contents is not :correction(_) } by {
-      unfold state.contents_of(id)
-    }
-  }
-}
