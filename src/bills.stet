@@ -479,25 +479,22 @@ fn move_load(
 
   // Moving the shorter list keeps a long chain of merges from taking quadratic time.
   edit load = open.get_or_insert(into, [])
-  if load.size < moved.size {
-    swap(edit load, edit moved)
-    lots[slots[load[0].container].lot] = into
-  }
-
-  spec kept = open
+  if load.size < moved.size { swap(edit load, edit moved) }
+  first = load.first() else return
+  lot = slots[first.container].lot
+  lots[lot] = into
   for at, cargo in moved {
-    invariant is_indexed(open, slots, lots)
-    invariant every container: Text { slots.has(container) == (old slots).has(container) }
-    invariant every measure: Measure {
-      total(open, measure) == total(kept, measure) + amount(moved[..at], measure)
+    invariant every container: Text {
+      slots.get(container)
+        == if moved[..at].find_where(each => each.container == container) is some(i) {
+          Slot { lot, position: load.size + i }
+        } else {
+          (old slots).get(container)
+        }
     }
 
-    invariant every bill: Text { open.has(bill) == kept.has(bill) }
-    invariant every bill: Text, each: Cargo {
-      carries(open, bill, each)
-        == (carries(kept, bill, each) or (bill == into and moved[..at].has(each)))
-    }
-
-    stow(edit open, edit slots, edit lots, into, cargo)
+    slots[cargo.container] = Slot { lot, position: load.size + at }
   }
+
+  load.append(moved)
 }
