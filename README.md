@@ -2,8 +2,9 @@
 
 An HTTP service that reconciles a voyage's cargo manifests against the terminal's tally sheets. It
 follows each bill of lading through its splits and merges, matches the tallied containers to the
-final bills, and reports those that landed short, over or unmanifested. Every upload is kept, and
-sets off a new reconciliation in the background, where shipping lines take turns.
+final bills, and reports those that landed short, over or unmanifested. Agents can correct a
+manifest, and each correction goes on record. Every upload is kept, and sets off a new
+reconciliation in the background, where shipping lines take turns.
 
 ## Running it
 
@@ -13,15 +14,17 @@ sets off a new reconciliation in the background, where shipping lines take turns
 That makes the first staff account. The server listens on `HOST` and `PORT` (127.0.0.1:8080), and
 keeps its data in the folder `DATA` (data/). Every voyage is also held in memory, at 300 to 500 bytes
 for each container, until staff delete it. Keep that under half of `STET_MEMORY`, which is the
-machine's memory unless you set it.
+machine's memory unless you set it. The largest report needs up to 512 MiB more while it's sent.
 
-`LINE_ENTRIES` limits how many entries each shipping line may have in its manifests and amendments,
-over all of its voyages. An entry is a manifest's line, or a bill or container that an amendment
-names. The default is 1,000,000, and anything but a positive whole number, even an empty value,
-stops the start. To choose it, divide half of `STET_MEMORY` by 500 bytes, and then by the number of
-lines. So 8 GB and 20 lines allow 400,000, and the default takes about 1 GB for each line. Check
-that this covers the containers that your busiest line lands in the months that you keep voyages,
-and add memory if it doesn't. You can lower it at any restart, and no line loses what it has.
+`LINE_ENTRIES` limits how many entries each shipping line may have in its manifests, amendments and
+corrections, over all of its voyages. An entry is a manifest's or a correction's line, or a bill or
+container that an amendment names. The default is 1,000,000, and anything but a positive whole
+number, even an empty value, stops the start. To choose it, divide half of `STET_MEMORY` by 500
+bytes, and then by the number of lines. So 8 GB and 20 lines allow 400,000, and the default takes
+about 1 GB for each line. Check that this covers the containers that your busiest line lands in the
+months that you keep voyages, and add memory if it doesn't. You can lower it at any restart, and no
+line loses what it has. A correction's line fits in those 500 bytes if its reason is a few words,
+but takes up to 900 with the longest, so divide by that to be safe from any line.
 
 The limit is for each line alone. **Several lines together can still fill the memory, and so can a
 terminal,** since tallies don't count. Nor does the kilobyte or so that each voyage and file takes.
@@ -75,6 +78,40 @@ as $ann /voyages/$id/discrepancies.csv
 | `packages_missing` | manifested, and tallied once with fewer packages |
 | `unmanifested` | tallied, and on no bill |
 
+## Corrections
+
+A correction is a sheet that changes what's manifested from then on, so the manifest and its
+amendments needn't be sent again. This one clears the three discrepancies above:
+
+```sh
+as $ann /voyages/$id/documents/correction/k1 -X PUT --data-binary 'action,container,bill,packages,reason
+recount,MSKU0000003,,31,recounted
+add,TGHU0000009,A1,5,left off
+strike,MSKU0000002,,,not loaded'
+
+sleep 1
+as $ann /voyages/$id/corrections.csv
+```
+
+    file,action,container,new_container,bill,original_bill,packages_before,packages_after,reason
+    k1,recount,MSKU0000003,,C,B,30,31,recounted
+    k1,add,TGHU0000009,,A1,A1,,5,left off
+    k1,strike,MSKU0000002,,C,A,20,,not loaded
+
+Every line needs an `action`, a `container` and a `reason`. A column that no line needs may be left
+out.
+
+| Action | Also needs | Effect |
+|-|-|-|
+| `add` | `bill`, `packages` | Puts a container that isn't manifested on an open bill |
+| `strike` | nothing | The container is no longer manifested |
+| `recount` | `packages` | Sets its declared packages |
+| `renumber` | `new_container` | Gives it a number that isn't manifested. It keeps its bills and packages |
+
+The record has a row for each line of the corrections that aren't withdrawn, in order of effect. Its
+`bill` had the container, or took it, at that point. Once a correction has been stored, a version
+from before corrections can't open the data.
+
 ## Routes
 
 | Route | Who | What |
@@ -85,14 +122,15 @@ as $ann /voyages/$id/discrepancies.csv
 | `POST /voyages` | agents | Opens a voyage for their line |
 | `GET /voyages`, `/voyages/:id` | its line, its terminal, staff | Newest first |
 | `DELETE /voyages/:id` | staff | Deletes it with its files |
-| `PUT /voyages/:id/documents/:kind/:name` | its line for a `manifest` or an `amendment`, its terminal for a `tally` | Uploads a file. Sending it again is safe |
+| `PUT /voyages/:id/documents/:kind/:name` | its line for a `manifest`, an `amendment` or a `correction`, its terminal for a `tally` | Uploads a file. Sending it again is safe |
 | `DELETE` the same | the same | Withdraws a file, which stays on record but no longer counts |
 | `GET` the same, or `/voyages/:id/documents` | its line, staff, and its terminal for tallies | A file as it was sent, or the list |
-| `GET /voyages/:id/report` | its line, staff | Totals, and every container by final bill, as JSON |
+| `GET /voyages/:id/report` | its line, staff | Totals, every container by final bill, and the record as `corrections`, in JSON |
 | `GET /voyages/:id/discrepancies.csv` | its line, staff | Every container that didn't match |
+| `GET /voyages/:id/corrections.csv` | its line, staff | The record of corrections |
 | `GET /healthz` | anyone | Readiness |
 
-The report and the sheet get 409 `reconciling` from an upload until the voyage has been reconciled
+The report and both sheets get 409 `reconciling` from an upload until the voyage has been reconciled
 again, usually within a second. An error is `{"error": code, "message": text}`. Lists of agents and
 voyages take `limit`, and `from`, which is the previous page's `next`. NOTES.md has the finer rules
 and the limits.
@@ -103,16 +141,21 @@ its containers become over, until one of the two is withdrawn.
 
 ## What's proved, and what isn't
 
-The proofs start from what was read out of each file, and end at the rows of the report and the
-sheet. They take the word of Stet's libraries, such as the store, and allow for a request that
-panics and saves nothing.
+The proofs start from what was read out of each file, and end at the rows of the report, the
+discrepancy sheet and the record. They take the word of Stet's libraries, such as the store, and
+allow for a request that panics and saves nothing.
 
-**Proved of any manifests, amendments and tally lines** (src/bills.stet, src/matching.stet):
+**Proved of any manifests, amendments, corrections and tally lines** (src/bills.stet, src/fixes.stet,
+src/matching.stet):
 - Splits and merges never change an original bill's count of containers or of packages. Each
-  container ends on exactly one final bill, the one that the steps name, with the packages that were
-  declared for it.
-- Amendments that loop are never accepted. A manifest or an amendment fits the bills if and only if
-  it keeps NOTES.md's rules on bills, which src/bill_model.stet spells out.
+  manifested container ends on exactly one final bill, the one that the steps name, with the
+  packages that were declared or last corrected for it.
+- Amendments that loop are never accepted. A manifest, an amendment or a correction fits the bills if
+  and only if it keeps NOTES.md's rules on bills, which src/bill_model.stet spells out.
+- A correction does what its lines say, and changes no container that it doesn't name. It never
+  changes what was tallied.
+- For each original bill, the containers and packages that its manifest declared, plus the changes
+  in the record, equal those on the final bills.
 - Every container that's manifested or tallied is reported once, and no other is: with its final
   bill, or as unmanifested if it has none. Its counts are those of its tally lines.
 - A container is short if and only if it's manifested and no tally line has it.
@@ -121,6 +164,8 @@ panics and saves nothing.
 src/state_model.stet):
 - A stored report is the one for all of that voyage's documents that aren't withdrawn, and no
   others.
+- The record has one row for each line of the voyage's corrections that aren't withdrawn, in order,
+  with the container's bills and packages at that point.
 - A document counts exactly while it isn't withdrawn, and counts once. Its file is kept as long as
   its voyage is, and what was read from it is never edited.
 - A tally is never added while another with the same SHA-256 hash counts for its voyage.
@@ -133,13 +178,14 @@ These hold of a store that starts empty. Rows that an earlier version saved aren
 
 **Proved of replies** (src/reports.stet, src/privacy.stet, src/access.stet):
 - The report has one row for each container of the stored report, under its final bill or as
-  unmanifested. The sheet has one for each that didn't match. Every row says what was found.
-- Another line or terminal that asks for a voyage, its documents, its report or its sheet gets the
-  same answer as if the voyage didn't exist, and so does the check on its uploads and withdrawals.
-- What a terminal is told when it asks for a manifest, an amendment, the report or the sheet doesn't
-  depend on them.
-- The check on uploads passes only the voyage's own line for its manifests and amendments, and only
-  its own terminal for its tallies.
+  unmanifested. The discrepancy sheet has one for each that didn't match. Every row says what was
+  found.
+- Another line or terminal that asks for a voyage, its documents, its report or either sheet gets
+  the same answer as if the voyage didn't exist, and so does the check on its uploads and withdrawals.
+- What a terminal is told when it asks for a manifest, an amendment, a correction, the report or
+  either sheet doesn't depend on them.
+- The check on uploads passes only the voyage's own line for its manifests, amendments and
+  corrections, and only its own terminal for its tallies.
 
 The proofs of who sees what take it as given which line or terminal is calling. They leave out the
 list of voyages, a terminal's list of documents, and how long a reply takes.
@@ -153,11 +199,14 @@ list of voyages, a terminal's list of documents, and how long a reply takes.
 
 **Only tested:**
 - Reading the files, including that no quote hides a tally's lines.
+- Which refusal a correction gets, and that the record's `file` is the name it was uploaded under.
+- That a spreadsheet wouldn't run or change a cell of either sheet.
 - That uploads take effect in the order that they arrived, that a valid upload or withdrawal is
   accepted and saved, and that a refused file changes nothing.
-- The report's totals, the order of rows, and that the routes send just those rows, as JSON and CSV.
-  src/model.tests compares whole reports and sheets with a plain model, after generated uploads,
-  withdrawals and power losses.
+- The report's totals, the order of its containers, and that the routes send just those rows and the
+  record's, as JSON and CSV. src/model.tests compares whole reports and sheets with a plain model,
+  after generated uploads, withdrawals and power losses. It also adds up each original bill from the
+  manifests and the record that's sent, and compares that with the report.
 - Finding which line or terminal a caller acts for, and that the lists show nothing that's hidden.
 - That a waiting voyage does get reconciled, even after a crash or a disk fault, and that lines take
   turns.
