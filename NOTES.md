@@ -2,9 +2,9 @@
 
 ## Open questions about the spec
 
-- Should a correction be able to strike or renumber a container that has no digit? A manifest that
-  was stored before digits were required may have one, such as `TOTAL`. A correction is read by a
-  tally's rules, so for now it gets 400 `bad_file`, and that manifest has to be withdrawn instead.
+- Is it right that a terminal sees less of how its voyages stand? The ticket gives every voyage
+  `totals` and `changed_at`, but terminals use those routes too, and both would tell them about the
+  paperwork, against rule 9. So a terminal gets no `totals`, and its `changed_at` covers only tallies.
 
 ## Rules that must always hold
 
@@ -31,6 +31,9 @@
 13. Nothing is corrected unseen. For each original bill, the containers and packages that its
     manifest declared, plus the changes in the record, equal those that the report shows as declared.
 14. A correction changes only the containers that it names, and never what was tallied.
+15. The totals that a voyage shows are those that its report would give at that moment, never an
+    earlier report's.
+16. The list of voyages and the single voyage say the same.
 
 ## Other rules
 
@@ -47,6 +50,11 @@
   take more turns by signing up twice.
 - The last report isn't sent while a new one is made. So a voyage has no report for as long as its
   uploads come faster than it's reconciled, which for the largest is several a second.
+- A voyage's `totals` are left out while it's being reconciled, and the request still gets 200. A
+  terminal never gets them.
+- A voyage's `changed_at` is the latest `uploaded_at` or `withdrawn_at` of the documents that the
+  caller may list, and is left out if there are none. A refused file, a file that's sent again, a
+  second withdrawal and a restart don't move it.
 - Manifests, amendments and corrections take effect in the order that they arrive, and their steps
   and lines in the order that they're written. A step on a bill that doesn't exist yet is refused.
   Tallies may arrive at any time, even before the manifest.
@@ -90,6 +98,8 @@
 - Container numbers ignore case, spaces and hyphens, and have 1 to 20 letters and digits. In a
   manifest, a tally or a correction, one of those has to be a digit, so a line such as `TOTAL,60`
   gets 400 `bad_file`. They needn't follow ISO 6346, and the check digit isn't tested.
+- A correction can't name a container that has no digit. An old manifest that has one has to be
+  withdrawn instead.
 - Bill numbers ignore case, start with a letter or a digit, and have up to 35 of those and `- / . _`.
   A count of packages is 0 to 999,999,999.
 - A container that's on two tally lines, even of one sheet, counts as tallied twice.
