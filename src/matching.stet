@@ -40,6 +40,32 @@ pub fn Finding.outcome(self) -> Outcome {
   if @packages_tallied < listing.packages { :packages_missing } else { :matched }
 }
 
+// The number of containers with each outcome.
+pub data Totals {
+  matched: Int = 0,
+  short: Int = 0,
+  over: Int = 0,
+  unmanifested: Int = 0,
+  packages_missing: Int = 0,
+}
+
+pub Totals is Json
+
+pub fn totals_of(findings: Findings) -> Totals {
+  var totals = Totals {}
+  for _, finding in findings {
+    match finding.outcome() {
+      :matched => totals.matched += 1
+      :short => totals.short += 1
+      :over => totals.over += 1
+      :unmanifested => totals.unmanifested += 1
+      :packages_missing => totals.packages_missing += 1
+    }
+  }
+
+  totals
+}
+
 // Whether the listing names a final bill that has this container, as it was declared.
 pub spec fn is_true_listing(final: Bills, container: Text, listing: Listing) -> Bool {
   final.open.get(listing.bill) is some(load)

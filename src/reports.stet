@@ -7,7 +7,7 @@ import server/sheets
 import server/verbs { Verbs }
 import ./access { Party }
 import ./bills { Change }
-import ./matching { Finding, Findings, Outcome }
+import ./matching { Finding, Findings, Outcome, Totals }
 import ./state { database, is_report_of, Report, State }
 
 // The largest report has 300,000 containers and 100,000 corrections, in 150 MB of JSON.
@@ -90,7 +90,7 @@ data BillView { bill: Text, containers: List<Row> }
 
 data ReportView is Json {
   reconciled_at: Moment,
-  totals: Map<Text, Int>,  // The number of containers with each outcome.
+  totals: Totals,
   bills: List<BillView> = [],
   unmanifested: List<Row> = [],
   corrections: List<Change>,
@@ -118,7 +118,7 @@ fn view_of(report: Report, take corrections: List<Change>) -> ReportView {
   claim every row in result.unmanifested { row.final_bill is none }
   claim result.corrections == old corrections
 
-  totals = Map.of(Outcome.all, outcome => ("{outcome}", 0))
+  totals = matching.totals_of(report.findings)
   var view = ReportView { reconciled_at: report.reconciled_at, totals, corrections }
   rows = sorted_rows(report.findings)
   spec all = rows
@@ -127,7 +127,6 @@ fn view_of(report: Report, take corrections: List<Change>) -> ReportView {
       view.times_shown(container) == times_shown(all[..at], container)
     }
 
-    view.totals.increment(row.outcome.name)
     if row.final_bill is some(bill) {
       if view.bills.last()?.bill != bill { view.bills.push(BillView { bill, containers: [] }) }
       view.bills[view.bills.size - 1].containers.push(row)

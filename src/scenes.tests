@@ -80,6 +80,14 @@ pub fn Call.report(self) -> Reply {
   @agent.get("{@path}/report")
 }
 
+// Returns the voyage as this client sees it, after checking that their list says the same.
+pub fn Call.shown_to(self, client: TestClient) -> Reply {
+  (single, listed) = (client.get(@path), client.get("/voyages"))
+  expect single.status() == 200 and listed.status() == 200
+  expect listed.body.contains(single.body)
+  single
+}
+
 // The names of the voyage's files, in the order that they arrived.
 pub fn Call.file_names(self) -> List<Text> {
   listed = @agent.get("{@path}/documents")

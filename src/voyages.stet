@@ -4,6 +4,7 @@ import json { Json }
 import server/http { Created, Reply, Request, Response, SignedIn, Staff }
 import server/verbs { Verbs }
 import ./access { Party }
+import ./matching { Totals }
 import ./paging { Page, Wanted }
 import ./state { Code, database, State, Title, Voyage }
 
@@ -18,7 +19,14 @@ pub fn add_routes(edit router: http.Router<Text>) {
 
 data NewVoyage is Json { vessel: Title, number: Title, terminal: Code }
 
-data VoyageView is Json { id: Text, line: Text, terminal: Text, vessel: Text, number: Text }
+data VoyageView is Json {
+  id: Text,
+  line: Text,
+  terminal: Text,
+  vessel: Text,
+  number: Text,
+  totals: Totals? = none,
+}
 
 fn view_of(id: Str, voyage: Voyage) -> VoyageView {
   VoyageView {
@@ -28,6 +36,17 @@ fn view_of(id: Str, voyage: Voyage) -> VoyageView {
     vessel: voyage.vessel,
     number: voyage.number,
   }
+}
+
+// The voyage, with as much of how it stands as the party may know.
+fn standing_of(state: State, party: Party, id: Str, voyage: Voyage) -> VoyageView {
+  VoyageView { ..view_of(id, voyage), totals: totals_for(state, party, id) }
+}
+
+// Totals tell of the manifest, so they go only to those who may read the report.
+fn totals_for(state: State, party: Party, id: Str) -> Totals? {
+  if not party.may_read(:manifest) { return none }
+  state.reports.get(id).map(report => matching.totals_of(report.findings))
 }
 
 fn open_voyage(caller: SignedIn<Text>, request: Request, new: NewVoyage) -> Response {
@@ -54,7 +73,8 @@ fn list_voyages(caller: SignedIn<Text>, request: Request, wanted: Wanted) -> Pag
   party = access.party_now(caller)
   database.read(request, state => {
     page = access.voyages(state, party, wanted.from, wanted.limit)
-    Page { items: page.items.map(((id, voyage)) => view_of(id, voyage)), next: page.next }
+    items = page.items.map(((id, voyage)) => standing_of(state, party, id, voyage))
+    Page { items, next: page.next }
   })
 }
 
@@ -64,7 +84,7 @@ fn show_voyage(caller: SignedIn<Text>, request: Request, id: Str) -> Response {
 }
 
 pub fn voyage_reply(state: State, party: Party, id: Str) -> Response {
-  http.json_of(200, view_of(id, access.voyage(state, party, id)))
+  http.json_of(200, standing_of(state, party, id, access.voyage(state, party, id)))
 }
 
 fn delete_voyage(staff: Staff<Text>, request: Request, id: Str) -> Response {

@@ -1,5 +1,8 @@
-import server/scenarios
-import ./scenes { agent, post_voyage, staff, terminal, with_server }
+import json
+import server/scenarios { TestClient, power_loss, start, wait }
+import ./scenes {
+  Call, agent, correction, manifest, open_call, post_voyage, staff, terminal, with_server,
+}
 
 with scenarios
 
@@ -39,5 +42,132 @@ test "only staff delete a voyage" {
     expect ann.delete(path).status() == 403
     expect staff().delete(path).status() == 204
     expect ann.get(path).status() == 404
+  })
+}
+
+const hatch = "container,packages\nC1,10\nC3,31\nC9,5\n"
+const outcomes: [Str] = ["matched", "short", "over", "unmanifested", "packages_missing"]
+
+// A reconciled voyage with the manifest m, the amendment a and the tally h, sent a second apart.
+fn worked_call() -> Call {
+  call = open_call()
+  expect call.upload("manifest/m", manifest).status() == 201
+  wait(1s)
+  merged = `{"steps":[{"type":"merge","bills":["A","B"],"into":"C"}]}`
+  expect call.upload("amendment/a", merged).status() == 201
+  wait(1s)
+  expect call.upload("tally/h", hatch).status() == 201
+  _ = call.report()
+  call
+}
+
+// The JSON of a voyage's totals, from counts in the order of `outcomes`.
+fn totals(counts: [Int]) -> Text {
+  var object = json.object()
+  for at, outcome in outcomes { object = object.put(outcome, counts[at]) }
+  object.finish()
+}
+
+test "a voyage shows its report's totals to its line and to staff" {
+  with_server(() => {
+    call = worked_call()
+    expect call.report().json_at("totals") == totals([1, 1, 1, 1, 0])
+    for client in [call.agent, staff()] {
+      expect call.shown_to(client).json_at("totals") == totals([1, 1, 1, 1, 0])
+    }
+  })
+}
+
+test "a terminal never gets totals, with paperwork or without" {
+  with_server(() => {
+    call = if each(false, true) { worked_call() } else { open_call() }
+    _ = call.report()
+    expect not call.shown_to(call.gate).contains("totals")
+  })
+}
+
+test "a new voyage is opened with only its names, and then has totals of nothing" {
+  with_server(() => {
+    (ann, gate) = (agent("ann", "MAEU"), terminal("T1"))
+    opened = post_voyage(ann, "701E", "T1")
+    id = opened.text_at("id")
+    names = `"id":"` + id + `","line":"MAEU","terminal":"T1","vessel":"Emma","number":"701E"`
+    expect opened.status() == 201 and opened.body == "\{{names}}"
+
+    call = Call { agent: ann, gate, path: "/voyages/{id}" }
+    _ = call.report()
+    expect call.shown_to(ann).body == "\{{names},\"totals\":{totals([0, 0, 0, 0, 0])}}"
+  })
+}
+
+test "a correction changes how a voyage stands, until it's withdrawn" {
+  with_server(() => {
+    call = worked_call()
+    fixes = correction(["recount,C3,,31,,x", "add,C9,C,5,,x", "strike,C2,,,,x"])
+    expect call.upload("correction/k", fixes).status() == 201
+    _ = call.report()
+    expect call.shown_to(call.agent).json_at("totals") == totals([3, 0, 0, 0, 0])
+
+    expect call.withdraw("correction/k").status() == 204
+    _ = call.report()
+    withdrawn = call.shown_to(call.agent)
+    expect withdrawn.json_at("totals") == totals([1, 1, 1, 1, 0])
+
+    wait(1s)
+    expect call.withdraw("correction/k").status() == 204
+    expect call.shown_to(call.agent).body == withdrawn.body
+  })
+}
+
+test "a file that's sent again or refused leaves a voyage as it stood" {
+  with_server(() => {
+    call = worked_call()
+    before = call.shown_to(call.agent).body
+    wait(1s)
+    expect call.upload("manifest/m", manifest).status() == 200
+    expect call.upload("manifest/n", "bill,container,packages\nD,C1,1\n").status() == 409
+    expect call.upload("tally/copy", hatch).status() == 409
+    expect call.upload("tally/faulty", "faulty").status() == 400
+    expect call.withdraw("manifest/m").status() == 409
+    expect call.shown_to(call.agent).body == before
+
+    // The store holds the same types as before voyages showed this, so this covers its old data.
+    start(["LINE_ENTRIES=1"])
+    expect call.upload("manifest/n", "bill,container,packages\nD,C4,1\n").status() == 403
+    expect call.shown_to(call.agent).body == before
+  })
+}
+
+test "a voyage has no totals while it's being reconciled, and keeps the new ones after a restart" {
+  with_server(() => {
+    call = worked_call()
+    expect call.upload("tally/h2", "container,packages\nC2,19\n").status() == 201
+    expect not call.shown_to(call.agent).contains("totals")
+    expect call.agent.get("{call.path}/report").status() == 409
+
+    _ = call.report()
+    reconciled = call.shown_to(call.agent)
+    expect reconciled.json_at("totals") == totals([1, 0, 1, 1, 1])
+    power_loss()
+    start([])
+    expect call.shown_to(call.agent).body == reconciled.body
+  })
+}
+
+test "each voyage of a page has its own totals" {
+  with_server(() => {
+    first = worked_call()
+    (second, third) = (first.next("702W"), first.next("703E"))
+    expect second.upload("manifest/m", manifest).status() == 201
+    expect third.upload("tally/h", hatch).status() == 201
+    for call in [second, third] { _ = call.report() }
+
+    page = first.agent.get("/voyages?limit=2")
+    expect page.int_at("items.size") == 2
+    expect page.json_at("items.0.totals") == totals([0, 0, 0, 3, 0])
+    expect page.json_at("items.1.totals") == totals([0, 3, 0, 0, 0])
+    rest = first.agent.get("/voyages?limit=2&from={page.text_at("next")}")
+    expect rest.int_at("items.size") == 1 and rest.json_at("next") == "null"
+    expect rest.json_at("items.0.totals") == totals([1, 1, 1, 1, 0])
   })
 }
