@@ -146,6 +146,16 @@ pub fn State.has_arrival(self, id: Str, arrival: Str) -> Bool {
   @documents.all().under(id).values().any(document => document.arrival == arrival)
 }
 
+// When one of the voyage's documents of this kind was last uploaded or withdrawn.
+pub fn State.last_change(self, id: Str, kind: Kind) -> Moment? {
+  documents = @documents.all().under((id, kind.name)).values()
+
+  // If the clock was set back, a withdrawal may be dated before its upload.
+  times = documents.map(document => document.uploaded_at)
+    + documents.filter_map(document => document.withdrawn_at)
+  times.max()
+}
+
 // The entries in the paperwork that counts, over all of the line's voyages.
 // A change sees the total that it began with, so ask before editing the documents.
 pub fn State.entries_of(self, line: Str) -> Int {

@@ -4,6 +4,7 @@ import json { Json }
 import server/http { Created, Reply, Request, Response, SignedIn, Staff }
 import server/verbs { Verbs }
 import ./access { Party }
+import ./formats { Kind }
 import ./matching { Totals }
 import ./paging { Page, Wanted }
 import ./state { Code, database, State, Title, Voyage }
@@ -26,6 +27,7 @@ data VoyageView is Json {
   vessel: Text,
   number: Text,
   totals: Totals? = none,
+  changed_at: Moment? = none,
 }
 
 fn view_of(id: Str, voyage: Voyage) -> VoyageView {
@@ -40,13 +42,25 @@ fn view_of(id: Str, voyage: Voyage) -> VoyageView {
 
 // The voyage, with as much of how it stands as the party may know.
 fn standing_of(state: State, party: Party, id: Str, voyage: Voyage) -> VoyageView {
-  VoyageView { ..view_of(id, voyage), totals: totals_for(state, party, id) }
+  VoyageView {
+    ..view_of(id, voyage),
+    totals: totals_for(state, party, id),
+    changed_at: changed_at(state, party, id),
+  }
 }
 
 // Totals tell of the manifest, so they go only to those who may read the report.
 fn totals_for(state: State, party: Party, id: Str) -> Totals? {
   if not party.may_read(:manifest) { return none }
   state.reports.get(id).map(report => matching.totals_of(report.findings))
+}
+
+// Only the documents that the party may read count, or a terminal could tell when paperwork came.
+fn changed_at(state: State, party: Party, id: Str) -> Moment? {
+  Kind.all
+    .filter(kind => party.may_read(kind))
+    .filter_map(kind => state.last_change(id, kind))
+    .max()
 }
 
 fn open_voyage(caller: SignedIn<Text>, request: Request, new: NewVoyage) -> Response {

@@ -1,5 +1,5 @@
 import json
-import server/scenarios { TestClient, power_loss, start, wait }
+import server/scenarios { move_clock, power_loss, start, wait }
 import ./scenes {
   Call, agent, correction, manifest, open_call, post_voyage, staff, terminal, with_server,
 }
@@ -68,12 +68,19 @@ fn totals(counts: [Int]) -> Text {
   object.finish()
 }
 
-test "a voyage shows its report's totals to its line and to staff" {
+// A time from the voyage's list of documents, where they're in the order that they arrived.
+fn time_of(call: Call, document: Int, field: Str) -> Text {
+  call.agent.get("{call.path}/documents").text_at("items.{document}.{field}")
+}
+
+test "a voyage shows its report's totals and its last upload to its line and to staff" {
   with_server(() => {
     call = worked_call()
     expect call.report().json_at("totals") == totals([1, 1, 1, 1, 0])
     for client in [call.agent, staff()] {
-      expect call.shown_to(client).json_at("totals") == totals([1, 1, 1, 1, 0])
+      shown = call.shown_to(client)
+      expect shown.json_at("totals") == totals([1, 1, 1, 1, 0])
+      expect shown.text_at("changed_at") == time_of(call, 2, "uploaded_at")
     }
   })
 }
@@ -86,7 +93,35 @@ test "a terminal never gets totals, with paperwork or without" {
   })
 }
 
-test "a new voyage is opened with only its names, and then has totals of nothing" {
+test "for a terminal, a voyage changes only with its tallies" {
+  with_server(() => {
+    call = open_call()
+    expect call.upload("manifest/m", manifest).status() == 201
+    expect not call.shown_to(call.gate).contains("changed_at")
+
+    expect call.upload("tally/h", hatch).status() == 201
+    wait(1s)
+    expect call.withdraw("manifest/m").status() == 204
+    expect call.shown_to(call.gate).text_at("changed_at") == time_of(call, 1, "uploaded_at")
+
+    wait(1s)
+    expect call.withdraw("tally/h").status() == 204
+    expect call.shown_to(call.gate).text_at("changed_at") == time_of(call, 1, "withdrawn_at")
+  })
+}
+
+test "a voyage keeps its latest time when the clock is set back" {
+  with_server(() => {
+    call = worked_call()
+    move_clock(-1h)  // The store's time stands still through a step of a minute or less.
+    expect call.withdraw("tally/h").status() == 204
+    expect call.upload("tally/h2", hatch).status() == 201
+    expect time_of(call, 2, "withdrawn_at") < time_of(call, 2, "uploaded_at")
+    expect call.shown_to(call.agent).text_at("changed_at") == time_of(call, 2, "uploaded_at")
+  })
+}
+
+test "a new voyage is opened with only its names, and then has zero totals and no time" {
   with_server(() => {
     (ann, gate) = (agent("ann", "MAEU"), terminal("T1"))
     opened = post_voyage(ann, "701E", "T1")
@@ -106,12 +141,16 @@ test "a correction changes how a voyage stands, until it's withdrawn" {
     fixes = correction(["recount,C3,,31,,x", "add,C9,C,5,,x", "strike,C2,,,,x"])
     expect call.upload("correction/k", fixes).status() == 201
     _ = call.report()
-    expect call.shown_to(call.agent).json_at("totals") == totals([3, 0, 0, 0, 0])
+    corrected = call.shown_to(call.agent)
+    expect corrected.json_at("totals") == totals([3, 0, 0, 0, 0])
+    expect corrected.text_at("changed_at") == time_of(call, 3, "uploaded_at")
 
     expect call.withdraw("correction/k").status() == 204
     _ = call.report()
     withdrawn = call.shown_to(call.agent)
     expect withdrawn.json_at("totals") == totals([1, 1, 1, 1, 0])
+    expect withdrawn.text_at("changed_at") == time_of(call, 3, "withdrawn_at")
+    expect withdrawn.text_at("changed_at") != corrected.text_at("changed_at")
 
     wait(1s)
     expect call.withdraw("correction/k").status() == 204
@@ -131,7 +170,7 @@ test "a file that's sent again or refused leaves a voyage as it stood" {
     expect call.withdraw("manifest/m").status() == 409
     expect call.shown_to(call.agent).body == before
 
-    // The store holds the same types as before voyages showed this, so this covers its old data.
+    // Neither field is saved, so this start is also one on the data of a version that had neither.
     start(["LINE_ENTRIES=1"])
     expect call.upload("manifest/n", "bill,container,packages\nD,C4,1\n").status() == 403
     expect call.shown_to(call.agent).body == before
@@ -142,12 +181,15 @@ test "a voyage has no totals while it's being reconciled, and keeps the new ones
   with_server(() => {
     call = worked_call()
     expect call.upload("tally/h2", "container,packages\nC2,19\n").status() == 201
-    expect not call.shown_to(call.agent).contains("totals")
+    waiting = call.shown_to(call.agent)
+    expect not waiting.contains("totals")
+    expect waiting.text_at("changed_at") == time_of(call, 3, "uploaded_at")
     expect call.agent.get("{call.path}/report").status() == 409
 
     _ = call.report()
     reconciled = call.shown_to(call.agent)
     expect reconciled.json_at("totals") == totals([1, 0, 1, 1, 1])
+    expect reconciled.text_at("changed_at") == waiting.text_at("changed_at")
     power_loss()
     start([])
     expect call.shown_to(call.agent).body == reconciled.body
