@@ -296,12 +296,37 @@ fn check_reports(call: Call, files: [File]) {
   report = json.decode<Report>(call.report().body)
   expect report == expected
   check_balance(report, files)
+  check_standing(call, expected.totals)
   expect call.agent.get("{call.path}/corrections.csv").body.lines()[1..].join("\n")
     == expected.corrections.map(record_line).join("\n")
 
   in_order = expected.unmanifested + expected.bills.flat_map(bill => bill.containers)
   expect call.agent.get("{call.path}/discrepancies.csv").body.lines()[1..].join("\n")
     == in_order.filter(row => row.outcome != "matched").map(sheet_line).join("\n")
+}
+
+data Standing is Json { totals: Map<Text, Int>?, changed_at: Moment? }
+data Listed { kind: Text, uploaded_at: Moment, withdrawn_at: Moment? }
+data Listing is Json { items: List<Listed> }
+
+fn check_standing(call: Call, totals: Map<Text, Int>) {
+  documents = json.decode<Listing>(call.agent.get("{call.path}/documents").body).items
+  expect json.decode<Standing>(call.shown_to(call.agent).body)
+    == Standing { totals, changed_at: latest_time(documents) }
+  expect json.decode<Standing>(call.shown_to(call.gate).body) == Standing {
+    totals: none,
+    changed_at: latest_time(documents.filter(each => each.kind == "tally")),
+  }
+}
+
+fn latest_time(documents: [Listed]) -> Moment? {
+  var times = List<Moment>()
+  for document in documents {
+    times.push(document.uploaded_at)
+    if document.withdrawn_at is some(time) { times.push(time) }
+  }
+
+  times.sorted().last()
 }
 
 // Nothing is corrected unseen. This adds up what was sent, and doesn't follow the bills.

@@ -57,6 +57,34 @@ test "a tally that arrives during a reconciliation isn't missed" {
   })
 }
 
+test "while tallies arrive, a voyage never shows an earlier report's totals" {
+  with_server(() => {
+    call = open_call()
+    _ = call.upload("manifest/1", manifest)
+    _ = call.report()
+    set_disk_fault(:slow(20ms))
+    gap = 100ms * each(1..8)
+    (times, seen) = tasks.all(
+      () => List.filled_by(3, hatch => {
+        wait(gap)
+        upload_hatch(call, hatch).text_at("uploaded_at")
+      }),
+      () => List.filled_by(200, _ => {
+        wait(25ms)
+        call.agent.get(call.path)
+      }),
+    )
+
+    // Each tally matches one container, so the totals have to count all that had come by then.
+    reconciled = seen.filter(reply => reply.contains("totals"))
+    expect reconciled.size < seen.size and reconciled.last()?.int_at("totals.matched") == 3
+    for reply in reconciled {
+      expect reply.int_at("totals.matched")
+        == times.count(time => time <= reply.text_at("changed_at"))
+    }
+  })
+}
+
 test "a voyage that's deleted leaves nothing behind" {
   with_server(() => {
     call = open_call()
