@@ -9,7 +9,8 @@ import web
 data Login is Json { name: Text, password: Text }
 data Session is Json { token: Text }
 data IssuedKey is Json { key: Text }
-data Voyage is Json { id: Text }
+data Voyage is Json { id: Text, totals: Totals?, changed_at: Moment? }
+data Page is Json { items: List<Voyage> }
 data Totals { matched: Int = 0, short: Int = 0, over: Int = 0, unmanifested: Int = 0 }
 data Change { action: Text }
 data Report is Json { totals: Totals, corrections: List<Change> }
@@ -70,6 +71,10 @@ fn await_totals(agent: web.Client, id: Str, expected: Totals, corrections: Int =
   report = agent.request("/voyages/{id}/report", get).body
   decoded = json.decode<Report>(report)
   if decoded.totals != expected { panic("the totals are wrong") }
+  if json.decode<Voyage>(agent.request("/voyages/{id}", get).body).totals != expected {
+    panic("the voyage's totals aren't its report's")
+  }
+
   sheet = agent.request("/voyages/{id}/discrepancies.csv", get).body
   if sheet.count(byte => byte == '\n') != 1 + expected.short + expected.unmanifested {
     panic("the sheet has the wrong number of lines")
@@ -201,6 +206,38 @@ fn fill_line(agent: web.Client) -> Text {
   open_voyage(agent, "one more")
 }
 
+// A full page: 200 voyages of 5,000 containers, each with one that's short.
+fn check_full_page(agent: web.Client, gate: web.Client) {
+  manifest = sheet_of("bill,container,packages", 5_000, i => "{bill(i)},{container(i)},1")
+  tally = sheet_of("container,packages", 4_999, i => "{container(i)},1")
+  for number in 0..200 {
+    id = open_voyage(agent, "{number}")
+    upload(agent, id, "manifest", "1", manifest)
+    upload(gate, id, "tally", "1", tally)
+  }
+
+  uploaded = Clock.monotonic()
+  while timed_page(agent).any(voyage => voyage.totals is none) {
+    if Clock.monotonic() - uploaded > 1m { panic("the voyages weren't reconciled") }
+    _ = tasks.sleep(100ms)
+  }
+
+  expected = Totals { matched: 4_999, short: 1 }
+  if timed_page(agent).count(each => each.totals == expected and each.changed_at is not none)
+      != 200 {
+    panic("the page is wrong")
+  }
+}
+
+fn timed_page(agent: web.Client) -> List<Voyage> {
+  began = Clock.monotonic()
+  page = json.decode<Page>(agent.request("/voyages?limit=200", web.Request {}).body)
+  took = Clock.monotonic() - began
+  Console.print("page of {page.items.size} voyages in {took}")
+  if took > 1s { panic("the page was too slow") }
+  page.items
+}
+
 fn add_agent(staff: web.Client, name: Str, line: Str) -> web.Client {
   new_agent = json.object().put("name", name).put("password", password).put("line", line)
   _ = staff.post("/agents", :json(new_agent.finish()))
@@ -245,6 +282,8 @@ fn main() {
     sheet_of(fix_header, most, i => "strike,{container(i)},,,,x"),
   )
   await_totals(agent, deepest, Totals { unmanifested: most }, corrections: most)
+
+  check_full_page(add_agent(staff, "bo", "MSCU"), gate)
 
   if exec.stop(server, :term, 10s) is not :exited(0) { panic("the server didn't stop cleanly") }
 }
