@@ -41,29 +41,32 @@ pub fn Finding.outcome(self) -> Outcome {
 }
 
 // The number of containers with each outcome.
-pub data Totals {
-  matched: Int = 0,
-  short: Int = 0,
-  over: Int = 0,
-  unmanifested: Int = 0,
-  packages_missing: Int = 0,
-}
-
+pub data Totals { matched: Int, short: Int, over: Int, unmanifested: Int, packages_missing: Int }
 pub Totals is Json
 
-pub fn totals_of(findings: Findings) -> Totals {
-  var totals = Totals {}
-  for _, finding in findings {
-    match finding.outcome() {
-      :matched => totals.matched += 1
-      :short => totals.short += 1
-      :over => totals.over += 1
-      :unmanifested => totals.unmanifested += 1
-      :packages_missing => totals.packages_missing += 1
-    }
-  }
+pub spec fn are_totals_of(totals: Totals, findings: Findings) -> Bool {
+  totals.matched == findings.count((_, each) => each.outcome() is :matched)
+    and totals.short == findings.count((_, each) => each.outcome() is :short)
+    and totals.over == findings.count((_, each) => each.outcome() is :over)
+    and totals.unmanifested == findings.count((_, each) => each.outcome() is :unmanifested)
+    and totals.packages_missing == findings.count((_, each) => each.outcome() is :packages_missing)
+}
 
-  totals
+pub fn totals_of(findings: Findings) -> Totals {
+  claim are_totals_of(result, findings)
+
+  // No container is left out, or counted twice.
+  claim result.matched + result.short + result.over + result.unmanifested + result.packages_missing
+    == findings.size
+
+  outcomes = findings.map((_, finding) => finding.outcome())
+  Totals {
+    matched: outcomes.count(outcome => outcome is :matched),
+    short: outcomes.count(outcome => outcome is :short),
+    over: outcomes.count(outcome => outcome is :over),
+    unmanifested: outcomes.count(outcome => outcome is :unmanifested),
+    packages_missing: outcomes.count(outcome => outcome is :packages_missing),
+  }
 }
 
 // Whether the listing names a final bill that has this container, as it was declared.

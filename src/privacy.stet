@@ -77,6 +77,11 @@ pub fn terminal_learns_no_paperwork(
     return proof_only(true)
   }
 
+  // The voyage shows when the terminal's own tallies last changed.
+  if question is :voyage and one.last_change(id, :tally) != other.last_change(id, :tally) {
+    return proof_only(true)
+  }
+
   party = Party.terminal(terminal)
   (first, second) = (answer(one, party, id, question), answer(other, party, id, question))
   proof_only(identical(first, second))

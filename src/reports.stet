@@ -117,6 +117,7 @@ fn view_of(report: Report, take corrections: List<Change>) -> ReportView {
 
   claim every row in result.unmanifested { row.final_bill is none }
   claim result.corrections == old corrections
+  claim matching.are_totals_of(result.totals, report.findings)
 
   totals = matching.totals_of(report.findings)
   var view = ReportView { reconciled_at: report.reconciled_at, totals, corrections }

@@ -148,11 +148,19 @@ pub fn State.has_arrival(self, id: Str, arrival: Str) -> Bool {
 
 // When one of the voyage's documents of this kind was last uploaded or withdrawn.
 pub fn State.last_change(self, id: Str, kind: Kind) -> Moment? {
-  documents = @documents.all().under((id, kind.name)).values()
+  claim if result is some(time) { @was_changed_at(id, kind, time) }
+  claim every time: Moment {
+    if @was_changed_at(id, kind, time) { result is some(latest) and time <= latest }
+  }
+
+  rows = @documents.all().under((id, kind.name)).to_list()
+  prove every (key, document) in rows {
+    key.0 == id and key.1 == kind.name and identical(@documents.row(key), some(document))
+  }
 
   // If the clock was set back, a withdrawal may be dated before its upload.
-  times = documents.map(document => document.uploaded_at)
-    + documents.filter_map(document => document.withdrawn_at)
+  times = rows.map(((_, document)) => document.uploaded_at)
+    + rows.filter_map(((_, document)) => document.withdrawn_at)
   times.max()
 }
 

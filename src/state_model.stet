@@ -133,6 +133,16 @@ spec fn State.has_no_new_copy(self, before: State) -> Bool {
   }
 }
 
+// Whether one of the voyage's documents of this kind was uploaded or withdrawn at this time.
+pub spec fn State.was_changed_at(self, id: Text, kind: Kind, time: Moment) -> Bool {
+  any key: (Text, Text, Text) {
+    key.0 == id
+      and key.1 == kind.name
+      and @documents.row(key) is some(document)
+      and (document.uploaded_at == time or document.withdrawn_at == time)
+  }
+}
+
 // Each voyage either has its report, or is waiting for one in its own line's name.
 spec fn State.is_reported_or_waiting(self) -> Bool {
   every id: Text {

@@ -7,7 +7,7 @@ import ./access { Party }
 import ./formats { Kind }
 import ./matching { Totals }
 import ./paging { Page, Wanted }
-import ./state { Code, database, State, Title, Voyage }
+import ./state { Code, database, is_report_of, State, Title, Voyage }
 
 pub fn add_routes(edit router: http.Router<Text>) {
   router.write("POST /voyages", open_voyage)
@@ -42,6 +42,25 @@ fn view_of(id: Str, voyage: Voyage) -> VoyageView {
 
 // The voyage, with as much of how it stands as the party may know.
 fn standing_of(state: State, party: Party, id: Str, voyage: Voyage) -> VoyageView {
+  // Totals are those of the voyage's report, which is the one for the documents that count now.
+  claim if result.totals is some(totals) and state.is_valid() {
+    state.reports.row(id) is some(report)
+      and matching.are_totals_of(totals, report.findings)
+      and is_report_of(report.findings, state.contents_of(id))
+  }
+
+  claim if state.is_valid() and state.voyages.has(id) {
+    (result.totals is none) == (party is :terminal(_) or state.pending.has(id))
+  }
+
+  // The time is that of a change that the party may see, and no such change is later.
+  claim if result.changed_at is some(time) { sees_change_at(state, party, id, time) }
+  claim every time: Moment {
+    if sees_change_at(state, party, id, time) {
+      result.changed_at is some(latest) and time <= latest
+    }
+  }
+
   VoyageView {
     ..view_of(id, voyage),
     totals: totals_for(state, party, id),
@@ -57,10 +76,18 @@ fn totals_for(state: State, party: Party, id: Str) -> Totals? {
 
 // Only the documents that the party may read count, or a terminal could tell when paperwork came.
 fn changed_at(state: State, party: Party, id: Str) -> Moment? {
+  claim if party is :terminal(_) { identical(result, state.last_change(id, :tally)) }
+
   Kind.all
     .filter(kind => party.may_read(kind))
     .filter_map(kind => state.last_change(id, kind))
     .max()
+}
+
+spec fn sees_change_at(state: State, party: Party, id: Text, time: Moment) -> Bool {
+  any kind: Kind {
+    (kind is :tally or party is not :terminal(_)) and state.was_changed_at(id, kind, time)
+  }
 }
 
 fn open_voyage(caller: SignedIn<Text>, request: Request, new: NewVoyage) -> Response {
