@@ -78,6 +78,23 @@ as $ann /voyages/$id/discrepancies.csv
 | `packages_missing` | manifested, and tallied once with fewer packages |
 | `unmanifested` | tallied, and on no bill |
 
+## How each voyage stands
+
+The list of voyages shows which need attention, so there's no need to fetch each report.
+`GET /voyages/:id` says the same of one.
+
+```sh
+as $ann /voyages
+```
+
+    {"items":[{"id":"…","line":"MAEU","terminal":"T1","vessel":"Emma","number":"701E",
+               "totals":{"matched":1,"short":1,"over":1,"unmanifested":1,"packages_missing":0},
+               "changed_at":"2027-01-07T15:29:27.756Z"}],"next":null}
+
+`totals` is the report's, and is left out while the voyage is being reconciled. `changed_at` is when
+a file was last uploaded or withdrawn, and is left out if there are none. A terminal mustn't learn of
+the paperwork, so it gets no `totals`, and its `changed_at` covers only the tallies.
+
 ## Corrections
 
 A correction is a sheet that changes what's manifested from then on, so the manifest and its
@@ -120,7 +137,7 @@ from before corrections can't open the data.
 | `POST`, `GET /agents`, `DELETE /agents/:id` | staff | Agents' accounts |
 | `POST`, `GET /terminals/:code/keys`, `DELETE …/keys/:id` | staff | Terminals' keys. A key is shown once |
 | `POST /voyages` | agents | Opens a voyage for their line |
-| `GET /voyages`, `/voyages/:id` | its line, its terminal, staff | Newest first |
+| `GET /voyages`, `/voyages/:id` | its line, its terminal, staff | Newest first, with how each stands |
 | `DELETE /voyages/:id` | staff | Deletes it with its files |
 | `PUT /voyages/:id/documents/:kind/:name` | its line for a `manifest`, an `amendment` or a `correction`, its terminal for a `tally` | Uploads a file. Sending it again is safe |
 | `DELETE` the same | the same | Withdraws a file, which stays on record but no longer counts |
@@ -142,8 +159,8 @@ its containers become over, until one of the two is withdrawn.
 ## What's proved, and what isn't
 
 The proofs start from what was read out of each file, and end at the rows of the report, the
-discrepancy sheet and the record. They take the word of Stet's libraries, such as the store, and
-allow for a request that panics and saves nothing.
+discrepancy sheet and the record, and at what a voyage shows. They take the word of Stet's libraries,
+such as the store, and allow for a request that panics and saves nothing.
 
 **Proved of any manifests, amendments, corrections and tally lines** (src/bills.stet, src/fixes.stet,
 src/matching.stet):
@@ -176,14 +193,18 @@ src/state_model.stet):
 
 These hold of a store that starts empty. Rows that an earlier version saved aren't examined.
 
-**Proved of replies** (src/reports.stet, src/privacy.stet, src/access.stet):
+**Proved of replies** (src/reports.stet, src/voyages.stet, src/privacy.stet, src/access.stet):
 - The report has one row for each container of the stored report, under its final bill or as
   unmanifested. The discrepancy sheet has one for each that didn't match. Every row says what was
-  found.
+  found. The totals count the containers that have each outcome.
+- A voyage's `totals` are those of the report for the documents that count now. They're left out just
+  when it's waiting to be reconciled, or a terminal asks.
+- A voyage's `changed_at` is the latest upload or withdrawal among its documents, or for a terminal
+  among its tallies, and is left out just when there's none.
 - Another line or terminal that asks for a voyage, its documents, its report or either sheet gets
   the same answer as if the voyage didn't exist, and so does the check on its uploads and withdrawals.
 - What a terminal is told when it asks for a manifest, an amendment, a correction, the report or
-  either sheet doesn't depend on them.
+  either sheet doesn't depend on them. Nor does what it's told of the voyage itself.
 - The check on uploads passes only the voyage's own line for its manifests, amendments and
   corrections, and only its own terminal for its tallies.
 
@@ -203,7 +224,9 @@ list of voyages, a terminal's list of documents, and how long a reply takes.
 - That a spreadsheet wouldn't run or change a cell of either sheet.
 - That uploads take effect in the order that they arrived, that a valid upload or withdrawal is
   accepted and saved, and that a refused file changes nothing.
-- The report's totals, the order of its containers, and that the routes send just those rows and the
+- That the list and the single voyage both send those two fields, and that neither changes on a
+  restart, or when a file is sent or withdrawn again.
+- The order of the report's containers, and that the routes send just those rows and the
   record's, as JSON and CSV. src/model.tests compares whole reports and sheets with a plain model,
   after generated uploads, withdrawals and power losses. It also adds up each original bill from the
   manifests and the record that's sent, and compares that with the report.
@@ -212,5 +235,7 @@ list of voyages, a terminal's list of documents, and how long a reply takes.
   turns.
 - The limits on a file, a voyage and a line. src/quotas.tests compares each line's room with a plain
   model, and test/run.stet takes voyages and a line to their largest sizes on the built server.
+- That a page of 200 voyages of 5,000 containers comes within a second. It takes about 25 ms. Totals
+  are counted on each request, so that grows with the page's containers, to 0.3 s for 21 million.
 - That each line and each terminal has its own quota of files. The tests use small quotas. The real
   ones, of 1 GiB and 100,000 files, are server/attachments' defaults, and no test here reaches them.
