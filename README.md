@@ -158,21 +158,24 @@ its containers become over, until one of the two is withdrawn.
 
 ## What's proved, and what isn't
 
-The proofs start from what was read out of each file, and end at the rows of the report, the
-discrepancy sheet and the record, and at what a voyage shows. They take the word of Stet's libraries,
-such as the store, and allow for a request that panics and saves nothing.
+The proofs cover the work between reading a file and writing a reply as JSON or CSV. So they can't
+tell if a file was misread: a stray quote in a manifest can hide its next lines, as NOTES.md says.
+They assume that Stet's libraries, such as the store, work. They don't rule out a request that fails
+with a panic and saves nothing.
 
 **Proved of any manifests, amendments, corrections and tally lines** (src/bills.stet, src/fixes.stet,
 src/matching.stet):
 - Splits and merges never change an original bill's count of containers or of packages. Each
   manifested container ends on exactly one final bill, the one that the steps name, with the
   packages that were declared or last corrected for it.
-- Amendments that loop are never accepted. A manifest, an amendment or a correction fits the bills if
-  and only if it keeps NOTES.md's rules on bills, which src/bill_model.stet spells out.
+- Amendments that loop are never accepted.
+- The check on a manifest, an amendment or a correction passes it if and only if it keeps NOTES.md's
+  rules on bills, which src/bill_model.stet spells out. Apart from loops, it's only tested that an
+  upload or a withdrawal that would break those rules is refused.
 - A correction does what its lines say, and changes no container that it doesn't name. It never
   changes what was tallied.
 - For each original bill, the containers and packages that its manifest declared, plus the changes
-  in the record, equal those on the final bills.
+  in the record of corrections, equal those on the final bills.
 - Every container that's manifested or tallied is reported once, and no other is: with its final
   bill, or as unmanifested if it has none. Its counts are those of its tally lines.
 - A container is short if and only if it's manifested and no tally line has it.
@@ -183,11 +186,11 @@ src/state_model.stet):
   others.
 - The record has one row for each line of the voyage's corrections that aren't withdrawn, in order,
   with the container's bills and packages at that point.
-- A document counts exactly while it isn't withdrawn, and counts once. Its file is kept as long as
+- A document counts once, unless it's withdrawn, and then not at all. Its file is kept as long as
   its voyage is, and what was read from it is never edited.
 - A tally is never added while another with the same SHA-256 hash counts for its voyage.
 - No voyage has amendments that loop.
-- A voyage that has no report is listed as waiting, under its own line.
+- A voyage that has no report is on the list of those to be reconciled, under its own line.
 - A voyage is opened only by an agent of its line. Only staff change or delete one, or change
   agents.
 
@@ -197,19 +200,21 @@ These hold of a store that starts empty. Rows that an earlier version saved aren
 - The report has one row for each container of the stored report, under its final bill or as
   unmanifested. The discrepancy sheet has one for each that didn't match. Every row says what was
   found. The totals count the containers that have each outcome.
-- A voyage's `totals` are those of the report for the documents that count now. They're left out just
-  when it's waiting to be reconciled, or a terminal asks.
+- A voyage's `totals` are those of the report for the documents that count now. They're left out
+  if and only if it's waiting to be reconciled, or a terminal asks.
 - A voyage's `changed_at` is the latest upload or withdrawal among its documents, or for a terminal
-  among its tallies, and is left out just when there's none.
+  among its tallies, and is left out only if there's none.
 - Another line or terminal that asks for a voyage, its documents, its report or either sheet gets
-  the same answer as if the voyage didn't exist, and so does the check on its uploads and withdrawals.
-- What a terminal is told when it asks for a manifest, an amendment, a correction, the report or
-  either sheet doesn't depend on them. Nor does what it's told of the voyage itself.
-- The check on uploads passes only the voyage's own line for its manifests, amendments and
-  corrections, and only its own terminal for its tallies.
+  the same answer as if the voyage didn't exist. So does one that uploads or withdraws a file.
+- A terminal learns nothing of its voyage's manifests, amendments and corrections by asking for
+  them, for the report, for either sheet or for the voyage itself.
+- Only the voyage's own line may upload or withdraw its manifests, amendments and corrections, and
+  only its own terminal its tallies.
 
-The proofs of who sees what take it as given which line or terminal is calling. They leave out the
-list of voyages, a terminal's list of documents, and how long a reply takes.
+These last three are proved of the checks and replies that the routes use. It's only tested that each
+route does use them, for the right caller, and that those who may read something do get it. The
+proofs also leave out the list of voyages, a terminal's list of documents, the replies that it gets
+about its own tallies, and how long a reply takes.
 
 **Checked at run time:**
 - On every change: only a voyage's line writes its paperwork, and only its terminal's keys its
@@ -224,13 +229,13 @@ list of voyages, a terminal's list of documents, and how long a reply takes.
 - That a spreadsheet wouldn't run or change a cell of either sheet.
 - That uploads take effect in the order that they arrived, that a valid upload or withdrawal is
   accepted and saved, and that a refused file changes nothing.
-- That the list and the single voyage both send those two fields, and that neither changes on a
-  restart, or when a file is sent or withdrawn again.
-- The order of the report's containers, and that the routes send just those rows and the
-  record's, as JSON and CSV. src/model.tests compares whole reports and sheets with a plain model,
-  after generated uploads, withdrawals and power losses. It also adds up each original bill from the
-  manifests and the record that's sent, and compares that with the report.
-- Finding which line or terminal a caller acts for, and that the lists show nothing that's hidden.
+- That the list and the single voyage both send `totals` and `changed_at`, and that neither field
+  changes on a restart, or when a file is sent or withdrawn again.
+- The order of the report's containers, and that the JSON and CSV have just the rows that were
+  proved. src/model.tests compares whole reports and sheets with a plain model, after generated
+  uploads, withdrawals and power losses. It also adds up each original bill from the manifests and
+  the record that's sent, and compares that with the report.
+- That the lists of voyages and documents show nothing that's hidden from the caller.
 - That a waiting voyage does get reconciled, even after a crash or a disk fault, and that lines take
   turns.
 - The limits on a file, a voyage and a line. src/quotas.tests compares each line's room with a plain
