@@ -73,3 +73,63 @@ doesn't list those as exceptions. There was no spreadsheet here to see whether i
 
 A clock that's set back, the limits of 100,000 files and voyages, and an older version's data weren't
 tried.
+
+## 2027-01-07, of 404bf34
+
+No new bug. This review looked where the one above didn't. The code hasn't changed since then, so
+that review's bug and its six questions still stand.
+
+### For the owner to decide
+
+Each of these was seen, and could hurt a user, but neither SPEC.md, README.md nor NOTES.md rules it
+out. In them, m is the manifest `bill,container,packages / A,C1,10 / A,C2,20 / B,C3,30`, and h is the
+tally `container,packages / C1,10 / C3,31 / C9,5`.
+
+1. **A line can clear its discrepancies and leave the record of corrections empty.** After m and h,
+   one container is short, one over and one unmanifested. The agent withdraws m and sends
+   `bill,container,packages / A,C1,10 / B,C3,31 / B,C9,5`. Now all three match, and the report and
+   both sheets show nothing of the change. Only the list of documents does. Is that what rule 13
+   means by "nothing is corrected unseen", or should the report name withdrawn paperwork?
+2. **A staff account can't be removed.** Restarting with a new `ADMIN_PASSWORD` leaves the old one
+   working, and the log doesn't say so. A new `ADMIN_NAME` makes a second account, but
+   `DELETE /agents/:id` gets 404 for the first, which still logged in and deleted a voyage. So
+   someone who leaves, or steals the password and changes it, can't be shut out.
+3. **A tally that's sent to the wrong line's voyage can't be taken back.** Once the terminal has
+   withdrawn h, the line still downloads it with 200. If it lists a rival's cargo, staff can remove
+   it only by deleting the whole voyage.
+4. **One call can be opened twice if its name is spaced differently.** `Emma Maersk` gets 201 again
+   with two spaces, or with a no-break space, which looks the same. With m on one copy and h on the
+   other, three containers are short and three unmanifested.
+5. **After a fast clock is put right, `changed_at` hides new files.** Send m while the clock is a day
+   ahead, correct it, and send h an hour later. The totals change, but `changed_at` doesn't, since
+   m's time is still the latest. This was seen on a simulated clock.
+6. **A piece of a file is taken for all of it.** The first 29 bytes of h, sent with
+   `Content-Range: bytes 0-28/36`, get 201, and C3 counts as landed with 3 packages. The second piece
+   gets 400, and the whole file then gets 409 `name_taken`.
+
+### What was tried
+
+All of this held up, on the built server unless it says otherwise.
+
+- **Older data.** Stores from cc8378a, ec6629f and f0b4e26, after SIGTERM and after `kill -9`, the
+  first with copied tallies and containers that have no digit. Reports, sheets and files were the
+  same, and totals and each line's room were right. Going back worked until a correction was stored.
+  The two older versions then refused to start, and the data was unharmed.
+- **The limits of 100,000 voyages and 100,000 files,** with a resend, a withdrawal, a restart and a
+  deletion at the limit, and paging through 200,001 voyages.
+- **A backlog larger than the queue,** from two lines, through a `kill -9`. A third line waited under
+  0.6 s, and every voyage was reconciled. The overflow wrote 371,000 "will be tried again" lines to
+  the log.
+- **A clock set back a day over a power loss,** in a simulation. Files and voyages kept their order.
+- **Long use in 1 GiB,** with `LINE_ENTRIES` as README.md advises: 6,661 voyages of 10,000 containers
+  were uploaded, and the oldest deleted to make room. Nothing was refused, and memory didn't grow.
+- **Writes that fail for a while,** SIGTERM during uploads, `DATA` through a link, a deletion during a
+  download or an upload, a key revoked during an upload, and 32 uploads racing for a line's room.
+- **Slow shapes:** long chains and trees of merges, a split into 49,000 parts, and a loop through
+  50,000 bills each took under a second. A voyage took all 8,000 files. The largest report came
+  within 4 s while 16 clients polled without a pause, and 32 corrections at once to that voyage held
+  another line up for under a second.
+- **HTTP and accounts:** HEAD, resumed downloads, chunked, gzip and form bodies, idempotency keys, odd
+  file names, changed passwords, and an `ADMIN_NAME` that an agent already has.
+
+Backups, handing over to a new process, and opening the sheets in a real spreadsheet weren't tried.
