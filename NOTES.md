@@ -2,9 +2,7 @@
 
 ## Open questions about the spec
 
-- Is it right that a terminal sees less of how its voyages stand? The ticket gives every voyage
-  `totals` and `changed_at`, but terminals use those routes too, and both would tell them about the
-  paperwork, against rule 9. So a terminal gets no `totals`, and its `changed_at` covers only tallies.
+None.
 
 ## Rules that must always hold
 
@@ -53,8 +51,8 @@
 - A voyage's `totals` are left out while it's being reconciled, and the request still gets 200. A
   terminal never gets them.
 - A voyage's `changed_at` is the latest `uploaded_at` or `withdrawn_at` of the documents that the
-  caller may list, and is left out if there are none. A refused file, a file that's sent again, a
-  second withdrawal and a restart don't move it.
+  caller may list, so a terminal's covers only tallies. It's left out if there are none. A refused
+  file, a file that's sent again, a second withdrawal and a restart don't move it.
 - Manifests, amendments and corrections take effect in the order that they arrive, and their steps
   and lines in the order that they're written. A step on a bill that doesn't exist yet is refused.
   Tallies may arrive at any time, even before the manifest.
@@ -105,7 +103,7 @@
 - A container that's on two tally lines, even of one sheet, counts as tallied twice.
 - In the discrepancy sheet and the record, a number, a file's name or a reason that a spreadsheet
   would run or change, such as =1+1, 007 or MAR2701, has a ' before it. That doesn't cover a month's
-  name in another language, or a time such as 5PM.
+  name in another language, a time such as 5PM, €5 or #N/A.
 - An agent works for one line. Their uploads stay when they're removed.
 - A line's or a terminal's code is 1 to 16 capital letters and digits. A terminal exists from its
   first key on.
