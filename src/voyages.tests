@@ -1,5 +1,5 @@
 import json
-import server/scenarios { move_clock, power_loss, start, wait }
+import server/scenarios { TestClient, move_clock, power_loss, start, wait }
 import ./scenes {
   Call, agent, correction, manifest, open_call, post_voyage, staff, terminal, with_server,
 }
@@ -211,5 +211,30 @@ test "each voyage of a page has its own totals" {
     rest = first.agent.get("/voyages?limit=2&from={page.text_at("next")}")
     expect rest.int_at("items.size") == 1 and rest.json_at("next") == "null"
     expect rest.json_at("items.0.totals") == totals([1, 1, 1, 1, 0])
+  })
+}
+
+fn post_call(by: TestClient, vessel: Str, number: Str) -> scenarios.Reply {
+  voyage = json.object().put("vessel", vessel).put("number", number).put("terminal", "T1")
+  by.post("/voyages", voyage.finish())
+}
+
+fn is_open_already(reply: scenarios.Reply) -> Bool {
+  reply.status() == 409 and reply.text_at("error") == "voyage_exists"
+}
+
+test "a call can't be opened again with other spacing" {
+  with_server(() => {
+    (ann, _) = (agent("ann", "MAEU"), terminal("T1"))
+    expect post_call(ann, "Emma Maersk", "701E").status() == 201
+    for gap in ["  ", "\u{a0}", "\t"] {
+      expect is_open_already(post_call(ann, "Emma{gap}Maersk", "701E"))
+    }
+
+    expect is_open_already(post_call(ann, "EMMAMAERSK", "701 e"))
+    expect post_call(ann, "Emma Maersk 7", "01E").status() == 201
+    next = post_call(ann, "Emma  Maersk", "702E")
+    expect next.status() == 201
+    expect ann.get("/voyages/{next.text_at("id")}").text_at("vessel") == "Emma  Maersk"
   })
 }
