@@ -1,4 +1,5 @@
 import json
+import random
 import server/scenarios { TestClient, move_clock, power_loss, start, wait }
 import ./scenes {
   Call, agent, correction, manifest, open_call, post_voyage, staff, terminal, with_server,
@@ -236,5 +237,50 @@ test "a call can't be opened again with other spacing" {
     next = post_call(ann, "Emma  Maersk", "702E")
     expect next.status() == 201
     expect ann.get("/voyages/{next.text_at("id")}").text_at("vessel") == "Emma  Maersk"
+  })
+}
+
+const white_space =
+  " \t\r\n\u{b}\u{85}\u{a0}\u{1680}\u{2003}\u{200b}\u{2028}\u{202f}\u{3000}\u{feff}"
+
+// With few letters, drawn names are often the same, or only run together alike.
+type Letter = plain | accented
+type Name = List<Letter> where 1 <= it.size <= 3
+type Calls = List<(Name, Name)> where 1 <= it.size <= 6
+
+// Types the name in any case, with any white space around each letter.
+fn typed(name: Name, edit rng: random.Rng) -> Text {
+  var text = gap(edit rng)
+  for letter in name {
+    forms = if letter is :plain { ["e", "E", "e"] } else { ["é", "É", "e\u{301}"] }
+    text.add("{forms[rng.below(forms.size)]}{gap(edit rng)}")
+  }
+
+  text
+}
+
+fn gap(edit rng: random.Rng) -> Text {
+  spaces = white_space.char_list()
+  "{spaces[rng.below(spaces.size)]}".repeat(rng.below(3))
+}
+
+test "a call is refused just when one that differs only in spacing and case is open" (
+  calls: Calls,
+  seed: u32,
+) {
+  set_time_limit(5m)
+  with_server(() => {
+    (ann, _) = (agent("ann", "MAEU"), terminal("T1"))
+    var open = Set<(Name, Name)>(), rng = random.new(seed)
+    for call in calls + calls {
+      (vessel, number) = (typed(call.0, edit rng), typed(call.1, edit rng))
+      reply = post_call(ann, vessel, number)
+      if open.add(call) {
+        expect reply.status() == 201
+        expect reply.text_at("vessel") == vessel and reply.text_at("number") == number
+      } else {
+        expect is_open_already(reply)
+      }
+    }
   })
 }
