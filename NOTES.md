@@ -107,7 +107,9 @@ None.
 - An agent works for one line. Their uploads stay when they're removed.
 - A line's or a terminal's code is 1 to 16 capital letters and digits. A terminal exists from its
   first key on.
-- A line can open a vessel's voyage number only once at each terminal, whatever its case.
+- A line can open a vessel's voyage number only once at each terminal, whatever the case and white
+  space of the vessel and the number. That includes spaces with no width. Both are shown as written.
+  Copies that are already stored keep working, and the call is open while any of them is.
 - Limits: a sheet may have 16 MiB, and an amendment 4 MiB. For each kind of document, a voyage may
   have 2,000 files, withdrawn or not, and 100,000 entries in those that aren't withdrawn. An entry
   is a sheet's line, or a bill or container that an amendment names. A line may have 100,000

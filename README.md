@@ -218,8 +218,8 @@ about its own tallies, and how long a reply takes.
 
 **Checked at run time:**
 - On every change: only a voyage's line writes its paperwork, and only its terminal's keys its
-  tallies; only staff add terminals; a line has at most 100,000 voyages; and a change to a voyage's
-  documents discards its report, even one that's under way.
+  tallies; only staff add terminals; a line has at most 100,000 voyages; a call that's open isn't
+  opened again; and a change to a voyage's documents discards its report, even one that's under way.
 - When a report is saved, its documents are compared with the stored ones, and an upload's id is
   compared with those of the voyage's other documents. The proofs about stored data rely on both.
 

@@ -27,6 +27,16 @@ pub type Title = Text where it.size <= 100 and not it.is_blank(), "must have 1 t
 // One vessel's call at one terminal.
 pub data Voyage { line: Code, terminal: Code, vessel: Title, number: Title }
 
+// Voyages that have the same key are copies of one call.
+pub fn Voyage.call(self) -> (Text, Text, Text, Text) {
+  (@line, @terminal, without_spacing_or_case(@vessel), without_spacing_or_case(@number))
+}
+
+fn without_spacing_or_case(name: Str) -> Text {
+  // `is_blank` also knows the spaces that have no width.
+  unicode.name_key(unicode.split_where(name, char => "{char}".is_blank()).join(""))
+}
+
 pub data VoyageIndexes {
   line: store.Index<Text>,
   terminal: store.Index<Text>,
@@ -38,15 +48,8 @@ pub VoyageIndexes is store.Indexes<Text, Voyage> {
     @line.add(voyage.line)
     @terminal.add(voyage.terminal)
 
-    // If a call were opened twice, each copy would report the other's tallies as short.
-    @call.add_unique(
-      (
-        voyage.line,
-        voyage.terminal,
-        unicode.name_key(voyage.vessel),
-        unicode.name_key(voyage.number),
-      )
-    )
+    // This isn't unique, since copies that are already stored keep working.
+    @call.add(voyage.call())
   }
 }
 
@@ -399,6 +402,14 @@ pub State is saved_state.Stored {
       within_quota,
       message: "Your line has too many voyages. Ask the port's staff to delete old ones.",
     )
+
+    // If a call were opened twice, each copy would report the other's tallies as short.
+    opened_once = voyages.all_new_values(
+      before.voyages,
+      voyage => voyage.call(),
+      call => voyages.count_by(it => it.call, call) <= 1,
+    )
+    tx.guard_rule("a call isn't opened again while it's open", opened_once)
 
     kept_voyages = tx.keeps_rule(
       "only staff change or delete a voyage",

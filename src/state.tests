@@ -56,6 +56,25 @@ test "a line's voyages are limited" {
   expect allowed == (added < max_voyages_per_line)
 }
 
+test "a call isn't opened again, but copies that are stored keep working" {
+  spaced = Voyage { ..voyage_of("MAEU"), vessel: "Em ma" }
+  expect not is_allowed(0, (state, _) => state.voyages.put("w", spaced))
+
+  // An earlier version may have stored both.
+  var before = sample(), tx = saved_state.fake_tx("ann", Moment.epoch(), staff_role)
+  before.voyages.insert("w", spaced)
+  var after = copy before
+  after.documents.insert(("w", "manifest", "1"), document_with("first"))
+  after.request_report(edit tx, "w")
+  after.remove_voyage("v")
+  saved_state.run_rules(before, after, edit tx)
+  expect tx.broken_rule is none
+  expect after.voyages.all_with_key(it => it.call, voyage_of("MAEU").call()).keys() == ["w"]
+
+  // A unique index would refuse to open such data.
+  expect not before.voyages.has_conflict("w", spaced)
+}
+
 test "only staff change or delete a voyage" {
   role = each(0, staff_role)
   expect is_allowed(role, (state, _) => state.remove_voyage("theirs")) == (role == staff_role)

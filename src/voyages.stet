@@ -100,7 +100,7 @@ fn open_voyage(caller: SignedIn<Text>, request: Request, new: NewVoyage) -> Resp
     )
     id = tx.new_id()
     voyage = Voyage { line, terminal: new.terminal, vessel: new.vessel, number: new.number }
-    if state.voyages.has_conflict(id, voyage) {
+    if state.voyages.count_by(it => it.call, voyage.call()) > 0 {
       fail error.conflict("That voyage has been opened already.", code: "voyage_exists")
     }
 
