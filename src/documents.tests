@@ -253,3 +253,27 @@ test "a manifest can be replaced once no amendment depends on it" {
     expect call.upload("manifest/2", manifest).status() == 201
   })
 }
+
+fn is_refused_as_a_piece(reply: scenarios.Reply) -> Bool {
+  reply.status() == 400 and reply.text_at("error") == "partial_file"
+}
+
+test "a piece of a file isn't taken for all of it" {
+  with_server(() => {
+    (call, tally) = (open_call(), "container,packages\nC1,10\nC3,31\nC9,5\n")
+    for (client, path, text, range) in [
+      (call.gate, "tally/h", tally[..29], "bytes 0-28/36"),
+      (call.gate, "tally/h", tally[..], "bytes 0-35/36"),
+      (call.agent, "manifest/m", manifest[..32], "bytes 0-31/48"),
+    ] {
+      ranged = client.with_header("content-range", range)
+      expect is_refused_as_a_piece(ranged.put("{call.path}/documents/{path}", text, :text))
+    }
+
+    expect call.file_names().is_empty()
+    expect call.upload("manifest/m", manifest).status() == 201
+    expect call.upload("tally/h", tally).status() == 201
+    expect call.report().json_at("totals")
+      == `{"matched":1,"short":1,"over":1,"unmanifested":1,"packages_missing":0}`
+  })
+}
