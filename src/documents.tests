@@ -1,8 +1,8 @@
 import tasks
 import server/scenarios
 import ./scenes {
-  agent, blames_line, logged_in, manifest, merge, open_call, post_agent, staff, terminal,
-  with_server,
+  agent, blames_line, correction, logged_in, manifest, merge, open_call, post_agent, staff,
+  terminal, with_server,
 }
 
 with scenarios
@@ -275,5 +275,48 @@ test "a piece of a file isn't taken for all of it" {
     expect call.upload("tally/h", tally).status() == 201
     expect call.report().json_at("totals")
       == `{"matched":1,"short":1,"over":1,"unmanifested":1,"packages_missing":0}`
+  })
+}
+
+test "any piece of any file is refused, if the caller may upload it, and nothing is stored" (
+  from: u8,
+  size: u8,
+) {
+  set_time_limit(5m)
+  with_server(() => {
+    (call, rival) = (open_call(), agent("bo", "MSCU"))
+    expect call.upload("manifest/stored", manifest).status() == 201
+    _ = call.report()
+    before = scenarios.stored_rows()
+
+    // A piece may begin or end inside one of these characters.
+    ships = "🚢".repeat(20)
+    for (path, text) in [
+      ("manifest/stored", manifest[..]),
+      ("manifest/new", "bill,container,packages,goods\nD,C4,10,{ships}\n"),
+      ("amendment/new", merge("A", "M")),
+      ("tally/new", "container,packages,note\nC1,10,{ships}\n"),
+      ("correction/new", correction(["strike,C1,,,,{ships}"])),
+    ] {
+      (author, other) = if path.starts_with("tally") {
+        (call.gate, call.agent)
+      } else {
+        (call.agent, call.gate)
+      }
+
+      piece = text.bytes[from % text.size..].first_items(size)
+      range = "bytes {from % text.size}-{from % text.size + piece.size - 1}/{text.size}"
+      for (bytes, header) in [(piece, range[..]), (text.bytes, "nonsense"), (text.bytes, "")] {
+        replies = [author, other, rival].map(client => {
+          client.with_header("Content-Range", header)
+            .call_with_bytes("PUT", "{call.path}/documents/{path}", bytes)
+        })
+
+        expect is_refused_as_a_piece(replies[0])
+        expect replies[1].status() == 403 and replies[2].status() == 404
+      }
+    }
+
+    expect scenarios.stored_rows() == before
   })
 }
