@@ -58,6 +58,8 @@ None.
   Tallies may arrive at any time, even before the manifest.
 - A file with any fault is refused whole, and isn't kept: with 400 if it can't be read or lists
   nothing, and with 409 if it doesn't fit the voyage's bills.
+- An upload that has `Content-Range` gets 400 `partial_file`, even if the range is the whole file or
+  the file is already stored. A caller who may not upload it gets their usual refusal instead.
 - A later manifest can add only new bills, and containers that aren't manifested at that point. A
   number is free again once it's struck or renumbered.
 - A bill that has been split or merged away can't be amended again, or be given cargo. A bill that's

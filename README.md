@@ -139,7 +139,7 @@ from before corrections can't open the data.
 | `POST /voyages` | agents | Opens a voyage for their line |
 | `GET /voyages`, `/voyages/:id` | its line, its terminal, staff | Newest first, with how each stands |
 | `DELETE /voyages/:id` | staff | Deletes it with its files |
-| `PUT /voyages/:id/documents/:kind/:name` | its line for a `manifest`, an `amendment` or a `correction`, its terminal for a `tally` | Uploads a file. Sending it again is safe |
+| `PUT /voyages/:id/documents/:kind/:name` | its line for a `manifest`, an `amendment` or a `correction`, its terminal for a `tally` | Uploads a whole file, so `Content-Range` gets 400 `partial_file`. Sending it again is safe |
 | `DELETE` the same | the same | Withdraws a file, which stays on record but no longer counts |
 | `GET` the same, or `/voyages/:id/documents` | its line, staff, and its terminal for tallies | A file as it was sent, or the list |
 | `GET /voyages/:id/report` | its line, staff | Totals, every container by final bill, and the record as `corrections`, in JSON |

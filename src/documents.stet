@@ -4,7 +4,7 @@ import json { Json }
 import settings
 import streams
 import server/attachments
-import server/http { Request, Response, SignedIn, TextBody }
+import server/http { Later, Request, Response, SignedIn, TextBody }
 import server/verbs { Verbs }
 import ./access { Party }
 import ./bills { Refusal }
@@ -60,7 +60,7 @@ fn upload_manifest(
   request: Request,
   id: Str,
   name: FileName,
-  body: TextBody,
+  body: Later<TextBody>,
 ) -> Response {
   upload(caller, request, id, :manifest, name, body)
 }
@@ -70,7 +70,7 @@ fn upload_amendment(
   request: Request,
   id: Str,
   name: FileName,
-  body: TextBody,
+  body: Later<TextBody>,
 ) -> Response {
   upload(caller, request, id, :amendment, name, body)
 }
@@ -80,7 +80,7 @@ fn upload_tally(
   request: Request,
   id: Str,
   name: FileName,
-  body: TextBody,
+  body: Later<TextBody>,
 ) -> Response {
   upload(caller, request, id, :tally, name, body)
 }
@@ -90,7 +90,7 @@ fn upload_correction(
   request: Request,
   id: Str,
   name: FileName,
-  body: TextBody,
+  body: Later<TextBody>,
 ) -> Response {
   upload(caller, request, id, :correction, name, body)
 }
@@ -102,11 +102,19 @@ fn upload(
   id: Str,
   kind: Kind,
   name: FileName,
-  body: TextBody,
+  body: Later<TextBody>,
 ) -> Response {
   party = access.party_now(caller)
+
+  // This comes before the body is read, since a piece may end inside a character.
+  if has_content_range(request) {
+    access.check_may_write(database.state(), party, id, kind)
+    fail error.bad_request("Send the whole file, without Content-Range.", code: "partial_file")
+  }
+
+  text = body.read().text
   access.check_may_write(database.state(), party, id, kind)
-  contents = request.compute(() => formats.parse(kind, name, body.text))
+  contents = request.compute(() => formats.parse(kind, name, text))
 
   var sent: Size = 0
   (status, document) = attachments.create(
@@ -114,7 +122,7 @@ fn upload(
     party.quota_owner(),
     database.upload_folder(),
     max_file_bytes,
-    () => streams.next_from(body.text.bytes, edit sent),
+    () => streams.next_from(text.bytes, edit sent),
     database,
     (state, tx, file) => {
       access.check_may_write(state, access.party_of(state, tx.members, caller), id, kind)
@@ -153,6 +161,11 @@ fn upload(
   }
 
   http.json_of(status, view_of(name, document))
+}
+
+fn has_content_range(request: Request) -> Bool {
+  // Reading it fails if it was sent twice.
+  (request.header_bytes("content-range") is not none) catch _ { true }
 }
 
 fn add_document(edit state: State, id: Str, name: Str, document: Document, contents: Contents) {

@@ -306,7 +306,7 @@ test "any piece of any file is refused, if the caller may upload it, and nothing
 
       piece = text.bytes[from % text.size..].first_items(size)
       range = "bytes {from % text.size}-{from % text.size + piece.size - 1}/{text.size}"
-      for (bytes, header) in [(piece, range[..]), (text.bytes, "nonsense"), (text.bytes, "")] {
+      for (bytes, header) in [(piece, range[..]), (text.bytes, "nonsense"), (text.bytes, " ")] {
         replies = [author, other, rival].map(client => {
           client.with_header("Content-Range", header)
             .call_with_bytes("PUT", "{call.path}/documents/{path}", bytes)
