@@ -130,3 +130,30 @@ test "the sheet leaves a standard container number as it is" {
     expect numbers_in_sheet(open_call(), [(number, number)]) == [[number, number, number]]
   })
 }
+
+test "a line that replaces its manifest to fit the tally can't hide that from the report" {
+  with_server(() => {
+    call = open_call()
+    _ = call.upload("manifest/m", manifest)
+    _ = call.upload("tally/h", "container,packages\nC1,10\nC3,31\nC9,5\n")
+    expect call.report().json_at("withdrawn") == "[]"
+
+    _ = call.withdraw("manifest/m")
+    _ = call.upload("manifest/m2", "bill,container,packages\nA,C1,10\nB,C3,31\nB,C9,5\n")
+    fitted = call.report()
+    expect fitted.json_at("totals")
+      == `{"matched":3,"short":0,"over":0,"unmanifested":0,"packages_missing":0}`
+    expect fitted.json_at("corrections") == "[]"
+    m = call.agent.get("{call.path}/documents").json_at("items.0")
+    expect fitted.json_at("withdrawn") == "[{m}]"
+    expect m.starts_with(`{"kind":"manifest","name":"m","size":48,"sha256":`)
+    expect m.contains("uploaded_at") and m.contains("withdrawn_at")
+
+    _ = call.withdraw("tally/h")
+    untallied = call.report()
+    expect untallied.json_at("totals")
+      == `{"matched":0,"short":3,"over":0,"unmanifested":0,"packages_missing":0}`
+    h = call.agent.get("{call.path}/documents").json_at("items.1")
+    expect untallied.json_at("withdrawn") == "[{m},{h}]" and h.contains(`"name":"h"`)
+  })
+}
