@@ -297,6 +297,7 @@ fn check_reports(call: Call, files: [File]) {
   expect report == expected
   check_balance(report, files)
   check_standing(call, expected.totals)
+  check_withdrawn(call, files)
   expect call.agent.get("{call.path}/corrections.csv").body.lines()[1..].join("\n")
     == expected.corrections.map(record_line).join("\n")
 
@@ -306,7 +307,16 @@ fn check_reports(call: Call, files: [File]) {
 }
 
 data Standing is Json { totals: Map<Text, Int>?, changed_at: Moment? }
-data Listed { kind: Text, uploaded_at: Moment, withdrawn_at: Moment? }
+
+data Listed {
+  kind: Text,
+  name: Text,
+  size: Int,
+  sha256: Text,
+  uploaded_at: Moment,
+  withdrawn_at: Moment?,
+}
+
 data Listing is Json { items: List<Listed> }
 
 fn check_standing(call: Call, totals: Map<Text, Int>) {
@@ -317,6 +327,15 @@ fn check_standing(call: Call, totals: Map<Text, Int>) {
     totals: none,
     changed_at: latest_time(documents.filter(each => each.kind == "tally")),
   }
+}
+
+data Withdrawals is Json { withdrawn: List<Listed> }
+
+// Every file that the voyage ever accepted either counts, or is named in the report.
+fn check_withdrawn(call: Call, files: [File]) {
+  documents = json.decode<Listing>(call.agent.get("{call.path}/documents").body).items
+  expect json.decode<Withdrawals>(call.report().body).withdrawn
+    == documents.filter(each => files.all(file => file.path != "{each.kind}/{each.name}"))
 }
 
 fn latest_time(documents: [Listed]) -> Moment? {
