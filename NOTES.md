@@ -32,6 +32,7 @@ None.
 15. The totals that a voyage shows are those that its report would give at that moment, never an
     earlier report's.
 16. The list of voyages and the single voyage say the same.
+17. A report names every withdrawn document of its voyage, and no other.
 
 ## Other rules
 

@@ -129,6 +129,10 @@ The record has a row for each line of the corrections that aren't withdrawn, in 
 `bill` had the container, or took it, at that point. Once a correction has been stored, a version
 from before corrections can't open the data.
 
+A line can also withdraw a manifest and send another, which leaves no row in the record. So the
+report's `withdrawn` has the voyage's withdrawn documents of every kind, as the list of documents
+gives them and in its order. They don't count, and neither sheet mentions them.
+
 ## Routes
 
 | Route | Who | What |
@@ -142,7 +146,7 @@ from before corrections can't open the data.
 | `PUT /voyages/:id/documents/:kind/:name` | its line for a `manifest`, an `amendment` or a `correction`, its terminal for a `tally` | Uploads a whole file, so `Content-Range` gets 400 `partial_file`. Sending it again is safe |
 | `DELETE` the same | the same | Withdraws a file, which stays on record but no longer counts |
 | `GET` the same, or `/voyages/:id/documents` | its line, staff, and its terminal for tallies | A file as it was sent, or the list |
-| `GET /voyages/:id/report` | its line, staff | Totals, every container by final bill, and the record as `corrections`, in JSON |
+| `GET /voyages/:id/report` | its line, staff | Totals, every container by final bill, the record as `corrections`, and `withdrawn`, in JSON |
 | `GET /voyages/:id/discrepancies.csv` | its line, staff | Every container that didn't match |
 | `GET /voyages/:id/corrections.csv` | its line, staff | The record of corrections |
 | `GET /healthz` | anyone | Readiness |
@@ -196,10 +200,13 @@ src/state_model.stet):
 
 These hold of a store that starts empty. Rows that an earlier version saved aren't examined.
 
-**Proved of replies** (src/reports.stet, src/voyages.stet, src/privacy.stet, src/access.stet):
+**Proved of replies** (src/reports.stet, src/documents.stet, src/voyages.stet, src/privacy.stet,
+src/access.stet):
 - The report has one row for each container of the stored report, under its final bill or as
   unmanifested. The discrepancy sheet has one for each that didn't match. Every row says what was
   found. The totals count the containers that have each outcome.
+- The report's `withdrawn` has each of the voyage's withdrawn documents, as it's stored, and no
+  other. Their order, and that none comes twice, are only tested.
 - A voyage's `totals` are those of the report for the documents that count now. They're left out
   if and only if it's waiting to be reconciled, or a terminal asks.
 - A voyage's `changed_at` is the latest upload or withdrawal among its documents, or for a terminal

@@ -35,7 +35,7 @@ pub fn add_routes(edit router: http.Router<Text>) {
   })
 }
 
-data DocumentView is Json {
+pub data DocumentView is Json {
   kind: Kind,
   name: Text,
   size: Int,
@@ -260,17 +260,43 @@ fn list_documents(caller: SignedIn<Text>, request: Request, id: Str) -> Response
   database.read(request, state => list_reply(state, party, id))
 }
 
-// They're listed in the order that they arrived.
 pub fn list_reply(state: State, party: Party, id: Str) -> Response {
   _ = access.voyage(state, party, id)
-  rows = state.documents.all()
+  http.json_of(200, Documents { items: views(state, id).filter(view => party.may_read(view.kind)) })
+}
+
+// The voyage's withdrawn documents, as its list has them.
+pub fn withdrawn(state: State, id: Str) -> List<DocumentView> {
+  claim every view: DocumentView {
+    result.has(view) == (view.withdrawn_at is not none and is_view_of(view, state, id))
+  }
+
+  views(state, id).filter(view => view.withdrawn_at is not none)
+}
+
+// All of the voyage's documents, in the order that they arrived.
+fn views(state: State, id: Str) -> List<DocumentView> {
+  claim every view: DocumentView { result.has(view) == is_view_of(view, state, id) }
+
+  state.documents.all()
     .under(id)
     .to_list()
-    .filter(((_, document)) => party.may_read(document.kind))
-  items = rows
     .sorted_by(((_, document)) => document.arrival)
     .map((((_, _, name), document)) => view_of(name, document))
-  http.json_of(200, Documents { items })
+}
+
+// Whether the view says just what's stored of one of the voyage's documents.
+spec fn is_view_of(view: DocumentView, state: State, id: Text) -> Bool {
+  any key: (Text, Text, Text) {
+    key.0 == id
+      and key.2 == view.name
+      and state.documents.row(key) is some(document)
+      and view.kind == document.kind
+      and view.size == document.file.blob.size
+      and view.sha256 == document.file.sha256
+      and view.uploaded_at == document.uploaded_at
+      and view.withdrawn_at == document.withdrawn_at
+  }
 }
 
 fn download(

@@ -7,6 +7,7 @@ import server/sheets
 import server/verbs { Verbs }
 import ./access { Party }
 import ./bills { Change }
+import ./documents { DocumentView }
 import ./matching { Finding, Findings, Outcome, Totals }
 import ./state { database, is_report_of, Report, State }
 
@@ -94,6 +95,7 @@ data ReportView is Json {
   bills: List<BillView> = [],
   unmanifested: List<Row> = [],
   corrections: List<Change>,
+  withdrawn: List<DocumentView>,
 }
 
 spec fn ReportView.rows(self) -> [Row] { @bills.flat_map(bill => bill.containers) + @unmanifested }
@@ -103,7 +105,11 @@ spec fn ReportView.times_shown(self, container: Text) -> Int {
     + times_shown(@unmanifested, container)
 }
 
-fn view_of(report: Report, take corrections: List<Change>) -> ReportView {
+fn view_of(
+  report: Report,
+  take corrections: List<Change>,
+  take withdrawn: List<DocumentView>,
+) -> ReportView {
   // Each container that was found is shown once, as it was found, and no other is.
   claim every row in result.rows() { is_true_row(row, report.findings) }
   claim every container: Text {
@@ -116,11 +122,11 @@ fn view_of(report: Report, take corrections: List<Change>) -> ReportView {
   }
 
   claim every row in result.unmanifested { row.final_bill is none }
-  claim result.corrections == old corrections
+  claim result.corrections == old corrections and result.withdrawn == old withdrawn
   claim matching.are_totals_of(result.totals, report.findings)
 
   totals = matching.totals_of(report.findings)
-  var view = ReportView { reconciled_at: report.reconciled_at, totals, corrections }
+  var view = ReportView { reconciled_at: report.reconciled_at, totals, corrections, withdrawn }
   rows = sorted_rows(report.findings)
   spec all = rows
   for at, row in take rows {
@@ -159,7 +165,7 @@ fn show_report(caller: SignedIn<Text>, request: Request, id: Str) -> http.Respon
 
 pub fn report_reply(state: State, party: Party, id: Str) -> http.Response {
   report = current_report(state, party, id)
-  http.json_of(200, view_of(report, state.record(id)))
+  http.json_of(200, view_of(report, state.record(id), documents.withdrawn(state, id)))
 }
 
 fn download_discrepancies(caller: SignedIn<Text>, request: Request, id: Str) -> http.Response {
