@@ -1,5 +1,6 @@
+import json
 import server/scenarios { anonymous, kill, start }
-import ./scenes { post_agent, agent, logged_in, staff, with_server }
+import ./scenes { agent, logged_in, open_call, post_agent, staff, with_server }
 
 with scenarios
 
@@ -56,5 +57,33 @@ test "an agent can replace the password that staff gave them" {
     expect anonymous().post("/login", `{"name":"ann","password":"ann password"}`).status() == 401
     expect anonymous().post("/login", `{"name":"ann","password":"known only to me"}`).status()
       == 200
+  })
+}
+
+fn login_status(name: Str) -> Int {
+  login = json.object().put("name", name).put("password", "{name} password")
+  anonymous().post("/login", login.finish()).status()
+}
+
+// An empty value stands for a variable that isn't set.
+fn start_with(added: Str, removed: Str) {
+  start(["ADMIN_NAME={added}", "ADMIN_PASSWORD={added} password", "ADMIN_REMOVE={removed}"])
+}
+
+test "a staff account can be replaced, and what it made keeps working" {
+  with_server(() => {
+    (port, call) = (staff(), open_call())
+    start_with(added: "port2", removed: "ann")
+    expect ["port", "port2", "ann"].map(login_status) == [200, 200, 200]
+
+    for _ in 0..2 {
+      start_with(added: "port2", removed: "port")
+      expect ["port", "port2", "ann"].map(login_status) == [401, 200, 200]
+      expect port.delete(call.path).status() == 401
+    }
+
+    expect call.upload("tally/h", "container,packages\nC1,10\n").status() == 201
+    start_with(added: "port", removed: "")
+    expect login_status("port") == 401
   })
 }
