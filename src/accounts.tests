@@ -1,5 +1,5 @@
 import json
-import server/scenarios { anonymous, kill, start }
+import server/scenarios { TestClient, anonymous, checkpoint, kill, power_loss, start }
 import ./scenes { agent, logged_in, open_call, post_agent, staff, with_server }
 
 with scenarios
@@ -85,5 +85,116 @@ test "a staff account can be replaced, and what it made keeps working" {
     expect call.upload("tally/h", "container,packages\nC1,10\n").status() == 201
     start_with(added: "port", removed: "")
     expect login_status("port") == 401
+  })
+}
+
+// Ann is an agent, and Port is staff from the first start on.
+type Person = port | quay | pier | ann
+data Start { added: Person?, removed: Person?, in_capitals: Bool, after_power_loss: Bool }
+type Starts = List<Start> where 1 <= it.size <= 5
+
+fn Start.name_of(self, person: Person?) -> Text {
+  name = person?.name else ""
+  if @in_capitals { name.upper_ascii() } else { name }
+}
+
+// Tries every route that takes a session.
+fn can_do_nothing(client: TestClient, voyage: Str) -> Bool {
+  file = "{voyage}/documents/manifest/1"
+  [
+    "POST /logout",
+    "POST /password",
+    "POST /agents",
+    "GET /agents",
+    "DELETE /agents/1",
+    "POST /terminals/T1/keys",
+    "GET /terminals/T1/keys",
+    "DELETE /terminals/T1/keys/1",
+    "POST /voyages",
+    "GET /voyages",
+    "GET {voyage}",
+    "DELETE {voyage}",
+    "GET {voyage}/documents",
+    "GET {file}",
+    "PUT {file}",
+    "DELETE {file}",
+    "GET {voyage}/report",
+    "GET {voyage}/discrepancies.csv",
+    "GET {voyage}/corrections.csv",
+  ].all(route => {
+    (method, path) = route.cut(' ')
+    client.call(method, path else "", "").status() == 401
+  })
+}
+
+test "after any starts, just the staff who were never removed can do anything" (starts: Starts) {
+  set_time_limit(5m)
+  with_server(() => {
+    call = open_call()
+    var sessions = Map.of_pairs([(Person.port, staff())]), gone = Set<Person>()
+    for count, each in starts {
+      if each.after_power_loss { power_loss() }
+      since = checkpoint()
+      start([
+        "ADMIN_NAME={each.name_of(each.added)}",
+        "ADMIN_PASSWORD={each.added?.name else ""} password",
+        "ADMIN_REMOVE={each.name_of(each.removed)}",
+      ])
+
+      is_staff = Person.all.map(person => {
+        person is not :ann
+          and not gone.has(person)
+          and (sessions.has(person) or each.added == person)
+      })
+
+      if each.removed is some(person) {
+        removes = is_staff[Int(person)]
+        if removes { gone.add(person) }
+        expect since.was_logged("ADMIN_REMOVE: removed the staff account") == removes
+        expect since.was_logged("ADMIN_REMOVE: removed nothing") != removes
+      }
+
+      for person in Person.all {
+        works = person is :ann or (is_staff[Int(person)] and not gone.has(person))
+        expect login_status(person.name) == if works { 200 } else { 401 }
+        if works and person is not :ann {
+          _ = sessions.get_or_insert(person, logged_in(person.name))
+        }
+
+        if sessions.get(person) is some(session) {
+          expect if works {
+            session.get("/agents").status() == 200
+          } else {
+            can_do_nothing(session, call.path)
+          }
+        }
+      }
+
+      // Port made this agent and this key.
+      expect call.upload("tally/{count}", "container,packages\nC{count},1\n").status() == 201
+      expect call.agent.get(call.path).status() == 200
+    }
+  })
+}
+
+test "a staff account that was removed stays removed after a power loss" {
+  with_server(() => {
+    (port, call) = (staff(), open_call())
+    start_with(added: "quay", removed: "port")
+    power_loss()
+    start_with(added: "port", removed: "")
+    expect login_status("port") == 401 and can_do_nothing(port, call.path)
+  })
+}
+
+test "the server starts again after its only account is removed, and a new one can be made" {
+  with_server(() => {
+    for _ in 0..2 {
+      start_with(added: "port", removed: "port")
+      expect login_status("port") == 401
+    }
+
+    start_with(added: "quay", removed: "port")
+    expect login_status("quay") == 200
   })
 }
