@@ -33,6 +33,7 @@ None.
     earlier report's.
 16. The list of voyages and the single voyage say the same.
 17. A report names every withdrawn document of its voyage, and no other.
+18. A removed staff account can do nothing, even with a session from before.
 
 ## Other rules
 
@@ -107,6 +108,9 @@ None.
 - In the discrepancy sheet and the record, a number, a file's name or a reason that a spreadsheet
   would run or change, such as =1+1, 007 or MAR2701, has a ' before it. That doesn't cover a month's
   name in another language, a time such as 5PM, €5 or #N/A.
+- `ADMIN_REMOVE` ignores case, as a login does, and an empty one is as if it weren't set. It's applied
+  after `ADMIN_NAME`, so a name that's in both ends up removed. It may remove the last staff account.
+  If the removal can't be saved, as on a broken disk, the server doesn't start.
 - An agent works for one line. Their uploads stay when they're removed.
 - A line's or a terminal's code is 1 to 16 capital letters and digits. A terminal exists from its
   first key on.

@@ -78,6 +78,19 @@ as $ann /voyages/$id/discrepancies.csv
 | `packages_missing` | manifested, and tallied once with fewer packages |
 | `unmanifested` | tallied, and on no bill |
 
+## Replacing a staff account
+
+`ADMIN_PASSWORD` is used only when an account is made, and each `ADMIN_NAME` makes one only once. So
+a new value doesn't change a password: its owner does that with `POST /password`. If someone leaves,
+or a password is lost or stolen, start the server with a new name, and remove the old one:
+
+    ADMIN_NAME=port2 ADMIN_PASSWORD='another long password' ADMIN_REMOVE=port tmp/main
+
+That removes `port` for good and ends its sessions, before any request is served. A name that isn't
+a staff account's, even an agent's, removes nothing. The log says which happened, and the server
+starts either way, so the setting can stay. The agents and terminals' keys that the account made
+keep working. If its owner may have kept their passwords or keys, replace those too.
+
 ## How each voyage stands
 
 The list of voyages shows which need attention, so there's no need to fetch each report.
@@ -242,6 +255,8 @@ about its own tallies, and how long a reply takes.
   proved. src/model.tests compares whole reports and sheets with a plain model, after generated
   uploads, withdrawals and power losses. It also adds up each original bill from the manifests and
   the record that's sent, and compares that with the report.
+- That a removed staff account can do nothing, and that any upload with `Content-Range` is refused.
+- Which spellings of a vessel and a number are the same call.
 - That the lists of voyages and documents show nothing that's hidden from the caller.
 - That a waiting voyage does get reconciled, even after a crash or a disk fault, and that lines take
   turns.

@@ -1,12 +1,14 @@
 // Logging in, and the accounts that staff make for shipping lines' agents.
 import error
 import json { Json }
+import settings
 import server/account
 import server/http { Anyone, Created, NoLimit, Reply, Request, Response, SignedIn, Staff }
 import server/members
+import server/rules
 import server/verbs { Verbs }
 import ./paging { Page, Wanted }
-import ./state { Agent, Code, database }
+import ./state { Agent, Code, database, staff_role }
 
 pub fn add_routes(edit router: http.Router<Text>) {
   router.write("POST /logout", log_out)
@@ -19,6 +21,24 @@ pub fn add_routes(edit router: http.Router<Text>) {
     group.write("POST /password", change_password)
     group.write("POST /agents", add_agent)
   })
+}
+
+// Makes the staff account that ADMIN_NAME names, and removes the one that ADMIN_REMOVE does. In
+// that order, a name that's in both ends up removed. server/members never makes it again.
+pub fn update_staff() {
+  members.add_admin_from_env("ADMIN_NAME", "ADMIN_PASSWORD", database, role: staff_role)
+
+  name = settings.text("ADMIN_REMOVE") else return
+  if database.members().by_name(name) is some(member) and member.role >= staff_role {
+    database.change(rules.no_caller(), (_, tx) => {
+      tx.allow_when_full()
+      members.remove_account(edit tx, member.id, members.allowed_by_app(), database)
+    })
+
+    Log.line("ADMIN_REMOVE: removed the staff account {name}")
+  } else {
+    Log.line("ADMIN_REMOVE: removed nothing, since no staff account is named {name}")
+  }
 }
 
 // server/members limits guessing itself.

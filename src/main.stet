@@ -69,7 +69,7 @@ pub fn serve(quotas: attachments.Options) {
   http_config.validate(host)
   with settings.Given = settings.give(line_limit),
       saved_state.Store = database.open(saved_state.Options { files: quotas }) {
-    members.add_admin_from_env("ADMIN_NAME", "ADMIN_PASSWORD", database, role: staff_role)
+    accounts.update_staff()
     cores.each(config.core_count(port), _ => {
       http.serve(
         host,
