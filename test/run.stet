@@ -1,51 +1,21 @@
 // Runs the built server, for what a simulation can't show: real sockets and files, speed and
-// memory. It starts in an empty folder, with the program's path in PROGRAM and its address in URL.
+// memory.
 import exec
 import json { Json }
-import settings
 import tasks
 import web
+import ./built {
+  add_agent, add_gate, amendment_of, bill, container, fix_header, log_in, merge_step, sheet_of,
+  start,
+}
 
-data Login is Json { name: Text, password: Text }
-data Session is Json { token: Text }
-data IssuedKey is Json { key: Text }
 data Voyage is Json { id: Text, totals: Totals?, changed_at: Moment? }
 data Page is Json { items: List<Voyage> }
 data Totals { matched: Int = 0, short: Int = 0, over: Int = 0, unmanifested: Int = 0 }
 data Change { action: Text }
 data Report is Json { totals: Totals, corrections: List<Change> }
 
-const password = "a long password"
 const most = 100_000  // A voyage's limit for each kind of document.
-
-// Starts the server, and waits until it says that it's ready.
-fn start() -> exec.Child {
-  program = settings.program("PROGRAM") else panic("PROGRAM isn't set")
-  options = exec.Start {
-    output: :pipe,
-    error: :inherit,
-    env: [
-      exec.Variable { name: "ADMIN_NAME", value: "port" },
-      exec.Variable { name: "ADMIN_PASSWORD", value: password },
-    ],
-    overrides: exec.any_environment(),
-  }
-
-  :started(server) = exec.start(program, options) else panic("the server didn't start")
-  if Exec.stream(server, :output)?.next() is none { panic("the server didn't start") }
-  server
-}
-
-fn client(token: Str? = none) -> web.Client {
-  url = settings.url("URL") else panic("URL isn't set")
-  var api = web.Client { site: web.site(url), timeout: 1m }
-  if token is some(secret) { api.auth = web.bearer_from_secret(copy secret, url) }
-  api
-}
-
-fn log_in(name: Str) -> web.Client {
-  client(client().post_json<Session>("/login", json.encode(Login { name, password })).token)
-}
 
 fn open_voyage(agent: web.Client, number: Str) -> Text {
   voyage = json.object().put("vessel", "Emma").put("number", number).put("terminal", "T1")
@@ -91,20 +61,6 @@ fn await_totals(agent: web.Client, id: Str, expected: Totals, corrections: Int =
   )
 }
 
-// These are as long as such numbers may be.
-fn container(number: Int) -> Text { "MSKU{number.zero_pad(16)}" }
-fn bill(number: Int) -> Text { "MAEU{number.zero_pad(31)}" }
-
-fn sheet_of(header: Str, lines: Int, line: fn(Int) -> Text) -> Text {
-  "{header}\n{List.filled_by(lines, line).join("\n")}\n"
-}
-
-fn amendment_of(steps: [Text]) -> Text { `{"steps":[` + steps.join(",") + "]}" }
-
-fn merge_step(from: Str, into: Str) -> Text {
-  json.object().put("type", "merge").put("bills", [from]).put("into", into).finish()
-}
-
 // The widest report: every container has its own bill and is short, and as many are unmanifested.
 fn upload_widest(agent: web.Client, gate: web.Client, number: Str) -> Text {
   id = open_voyage(agent, number)
@@ -134,8 +90,6 @@ fn upload_widest(agent: web.Client, gate: web.Client, number: Str) -> Text {
   )
   id
 }
-
-const fix_header = "action,container,bill,packages,new_container,reason"
 
 // The largest record: as many containers again are added, with the longest names and reasons.
 fn add_most(agent: web.Client, id: Str, reason_letter: Str) {
@@ -238,17 +192,10 @@ fn timed_page(agent: web.Client) -> List<Voyage> {
   page.items
 }
 
-fn add_agent(staff: web.Client, name: Str, line: Str) -> web.Client {
-  new_agent = json.object().put("name", name).put("password", password).put("line", line)
-  _ = staff.post("/agents", :json(new_agent.finish()))
-  log_in(name)
-}
-
 fn main() {
   var server = start()
   staff = log_in("port")
-  new_key = json.object().put("label", "gate").put("password", password).finish()
-  gate = client(staff.post_json<IssuedKey>("/terminals/T1/keys", new_key).key)
+  gate = add_gate(staff)
   (agent, rival) = (add_agent(staff, "ann", "MAEU"), add_agent(staff, "cy", "CMDU"))
 
   one_more = fill_line(rival)
