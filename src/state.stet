@@ -94,6 +94,21 @@ pub data Pending { line: Text, revision: Text }
 
 pub data Report { reconciled_at: Moment, findings: Frozen<Findings> }
 
+// A Map that's read back has up to twice the room that it needs, so without this a restart would
+// take more memory than the server had when it accepted the data. The bytes are the same.
+pub Report is StandIn {
+  fn stand_in(self) -> SavedReport {
+    SavedReport { reconciled_at: @reconciled_at, findings: @findings }
+  }
+
+  fn from_stand_in(take saved: SavedReport) -> Report? {
+    saved.findings.edit_value(findings => findings.shrink_to_fit())
+    Report { reconciled_at: saved.reconciled_at, findings: saved.findings }
+  }
+}
+
+data SavedReport { reconciled_at: Moment, findings: Frozen<Findings> }
+
 pub type State {
   pub agents: store.Table<Text, Agent> = store.Table(),      // by member id
   pub terminals: store.Table<Text, Moment> = store.Table(),  // when each got its first key
