@@ -2,7 +2,10 @@
 
 ## Open questions about the spec
 
-None.
+- Is it acceptable that a terminal which fills the server on purpose can measure the room that's left?
+  The ticket lets it learn that the server is full. By finding that point again and again, it could
+  work out how large the paperwork is, or how many of an accepted tally's containers were manifested.
+  Hiding that would take twice the memory for each container, so it isn't hidden.
 
 ## Rules that must always hold
 
@@ -20,7 +23,7 @@ None.
    others. An amendment moves cargo only to the bills that it names.
 9. A terminal learns nothing of a voyage's manifests, amendments and corrections, so its count is
    independent. This doesn't cover timing: its list of documents takes longer if the voyage has many
-   of those.
+   of those. It may also learn from a 507 that the server is full.
 10. Every line of a newly accepted tally is counted, apart from its header and lines with only blank
     cells.
 11. No upload takes a line past its limit of entries, and one line's limit never refuses another's
@@ -34,6 +37,8 @@ None.
 16. The list of voyages and the single voyage say the same.
 17. A report names every withdrawn document of its voyage, and no other.
 18. A removed staff account can do nothing, even with a session from before.
+19. The server restarts, with the same settings, on whatever it has accepted, and staff can then
+    delete voyages.
 
 ## Other rules
 
@@ -108,9 +113,9 @@ None.
 - In the discrepancy sheet and the record, a number, a file's name or a reason that a spreadsheet
   would run or change, such as =1+1, 007 or MAR2701, has a ' before it. That doesn't cover a month's
   name in another language, a time such as 5PM, €5 or #N/A.
-- `ADMIN_REMOVE` ignores case, as a login does, and an empty one is as if it weren't set. It's applied
-  after `ADMIN_NAME`, so a name that's in both ends up removed. It may remove the last staff account.
-  If the removal can't be saved, as on a broken disk, the server doesn't start.
+- `ADMIN_REMOVE` ignores case and spaces at either end, and an empty one is as if it weren't set.
+  It's applied after `ADMIN_NAME`, so a name that's in both ends up removed. It may remove the last
+  staff account. If the removal can't be saved, as on a full disk, the server doesn't start.
 - An agent works for one line. Their uploads stay when they're removed.
 - A line's or a terminal's code is 1 to 16 capital letters and digits. A terminal exists from its
   first key on.
@@ -127,4 +132,7 @@ None.
   withdrawn, over all of its voyages. An upload that would pass that gets 403 `over_quota`, after any
   other refusal. Resending and withdrawing work even for a line that's already past it. Withdrawing a
   file or deleting a voyage makes room, and striking a container doesn't.
+- A full server's 507 `memory` comes after a file's own faults and `voyage_exists`, and before the 403
+  for `LINE_ENTRIES`. Resending and withdrawing still work. A tally needs as much room as if none of
+  its containers were manifested, so that its refusal says nothing about them.
 - Voyages never expire, since claims come months later. They stay until staff delete them.

@@ -14,7 +14,8 @@ reconciliation in the background, where shipping lines take turns.
 That makes the first staff account. The server listens on `HOST` and `PORT` (127.0.0.1:8080), and
 keeps its data in the folder `DATA` (data/). Every voyage is also held in memory, at 300 to 500 bytes
 for each container, until staff delete it. Keep that under half of `STET_MEMORY`, which is the
-machine's memory unless you set it. The largest report needs up to 512 MiB more while it's sent.
+machine's memory unless you set it. The largest report needs up to 512 MiB more while it's sent, so
+a small server that's nearly full may answer 503 for it.
 
 `LINE_ENTRIES` limits how many entries each shipping line may have in its manifests, amendments and
 corrections, over all of its voyages. An entry is a manifest's or a correction's line, or a bill or
@@ -26,10 +27,8 @@ months that you keep voyages, and add memory if it doesn't. You can lower it at 
 line loses what it has. A correction's line fits in those 500 bytes if its reason is a few words,
 but takes up to 900 with the longest, so divide by that to be safe from any line.
 
-The limit is for each line alone. **Several lines together can still fill the memory, and so can a
-terminal,** since tallies don't count. Nor does the kilobyte or so that each voyage and file takes.
-Every line's uploads may then get 507, and its reports stay at `reconciling`, until staff delete
-voyages.
+That limit is for each line alone, and tallies don't count toward it. So several lines together, or
+a terminal, can still fill the server, as "When the server is full" describes.
 
 Here is one voyage, from start to finish:
 
@@ -77,6 +76,38 @@ as $ann /voyages/$id/discrepancies.csv
 | `over` | manifested, and tallied more than once or with more packages |
 | `packages_missing` | manifested, and tallied once with fewer packages |
 | `unmanifested` | tallied, and on no bill |
+
+## When the server is full
+
+**All voyages together may count as five eighths of `STET_MEMORY`.** An upload or a new voyage that
+would pass that gets 507 `memory`, for every line and terminal, until staff delete voyages or files
+are withdrawn. The rest of the memory is kept so that the server can restart with the same settings,
+and staff can log in, read reports and delete voyages.
+
+A voyage counts as the memory that it takes once it's reconciled, and never as less than 500 bytes
+for each entry. src/footprint.stet has the details.
+
+| Each | Counts as about |
+|-|-|
+| Manifested container, with its tally line | 500 bytes, or up to 600 with the longest numbers |
+| Container that's only tallied | 250 bytes |
+| Voyage, and each of its files | 2 KB, and 1.2 KB |
+
+So 512 MiB holds 133 voyages of 5,000 containers, and 4 GiB eight times as many. That's a quarter
+more than the advice on `LINE_ENTRIES` allows. The advice leaves out voyages and files, which matter
+if a voyage has under 50 containers or so. At each start, the log says how full the server is:
+
+    room: the voyages count as 263 MiB, and may come to 320 MiB
+
+**To recover data that an earlier version overfilled:**
+1. Stop the server, and copy `DATA`. An earlier version can't open it once this one has used it.
+2. Start this version with twice the `STET_MEMORY`, on a larger machine if need be. The usual setting
+   is often enough, but not if the server exits, or staff get 503 or 507.
+3. As staff, delete old voyages until they count as less than five eighths of the usual setting.
+   That's about half of them. Restart to see the new count.
+4. Start the server with the usual setting.
+
+Delete voyages in the same way before you lower `STET_MEMORY`.
 
 ## Replacing a staff account
 
@@ -262,6 +293,10 @@ about its own tallies, and how long a reply takes.
   turns.
 - The limits on a file, a voyage and a line. src/quotas.tests compares each line's room with a plain
   model, and test/run.stet takes voyages and a line to their largest sizes on the built server.
+- That a full server restarts, lets staff delete voyages, and has taken all that the advice on
+  `LINE_ENTRIES` allows. The limit rests on measured sizes, so test/full_memory.stet and
+  test/memory_shapes.stet fill and restart the built server. The scripts in slow/ do so with more
+  memory and more rows, and are run by hand.
 - That a page of 200 voyages of 5,000 containers comes within a second. It takes about 25 ms. Totals
   are counted on each request, so that grows with the page's containers, to 0.3 s for 21 million.
 - That each line and each terminal has its own quota of files. The tests use small quotas. The real

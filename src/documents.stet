@@ -8,7 +8,9 @@ import server/http { Later, Request, Response, SignedIn, TextBody }
 import server/verbs { Verbs }
 import ./access { Party }
 import ./bills { Refusal }
+import ./footprint
 import ./formats { Contents, Kind }
+import ./room
 import ./state { database, Document, FileName, State }
 
 const max_file_bytes = 16 << 20
@@ -143,8 +145,12 @@ fn upload(
       }
 
       is_over_quota = kind is not :tally and not has_room(state, id, new.entries)
+      held = state.footprint()
       add_document(edit state, id, name, new, contents)
       state.request_report(edit tx, id)
+
+      // A tally takes less if its containers are manifested, which a refusal mustn't reveal.
+      room.check(if kind is :tally { held + footprint.alone(contents) } else { state.footprint() })
       if not is_over_quota { return (u16(201), new) }
 
       // This saves nothing, and lets any other refusal come first, even one of the store's.

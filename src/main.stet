@@ -4,6 +4,7 @@
 import cores
 import error
 import json
+import runtime
 import settings
 import system
 import server/attachments
@@ -17,6 +18,7 @@ import ./documents { LineLimit }
 import ./privacy
 import ./reconciling
 import ./reports
+import ./room { Room }
 import ./state { database, staff_role }
 import ./terminals
 import ./voyages
@@ -55,10 +57,12 @@ fn read_line_limit() -> LineLimit {
   LineLimit { entries: settings.int("LINE_ENTRIES", min: 1) else 1_000_000 }
 }
 
-pub fn main() { serve(attachments.Options {}) }
+pub fn main() {
+  serve(attachments.Options {}, Room(runtime.read(:memory_limit)))
+}
 
-// Tests pass smaller quotas of files.
-pub fn serve(quotas: attachments.Options) {
+// Tests pass smaller quotas of files, and less room.
+pub fn serve(quotas: attachments.Options, room_for_voyages: Room) {
   system.private_file_modes()  // so that this machine's other users can't read what it saves
   host = settings.host("HOST") else "127.0.0.1"
   port = settings.port("PORT") else 8080
@@ -68,8 +72,10 @@ pub fn serve(quotas: attachments.Options) {
   // Check the settings first, since opening the data may upgrade it, and that can't be undone.
   http_config.validate(host)
   with settings.Given = settings.give(line_limit),
+      settings.Given = settings.give(room_for_voyages),
       saved_state.Store = database.open(saved_state.Options { files: quotas }) {
     accounts.update_staff()
+    room.measure()
     cores.each(config.core_count(port), _ => {
       http.serve(
         host,

@@ -3,17 +3,27 @@ import json
 import server/attachments
 import server/scenarios { Reply, TestClient, anonymous, as_user, becomes_true }
 import ./main
+import ./room { Room }
 
 const admin: [Str] = ["ADMIN_NAME=port", "ADMIN_PASSWORD=port password"]
 
 pub fn with_server(scene: fn()) { scenarios.run(main.main, settings: admin, scene) }
 
 pub fn with_quotas(quotas: attachments.Options, scene: fn()) {
-  scenarios.run(() => exit_code_with(quotas), settings: admin, scene)
+  scenarios.run(() => exit_code_with(quotas, Room(none)), settings: admin, scene)
 }
 
-fn exit_code_with(quotas: attachments.Options) -> u8 {
-  main.serve(quotas) catch _ { return 1 }
+// The voyages' footprints may come to this many bytes.
+pub fn with_room(bytes: Int, scene: fn()) {
+  scenarios.run(
+    () => exit_code_with(attachments.Options {}, Room { bytes }),
+    settings: admin,
+    scene,
+  )
+}
+
+fn exit_code_with(quotas: attachments.Options, room: Room) -> u8 {
+  main.serve(quotas, room) catch _ { return 1 }
   0
 }
 

@@ -7,6 +7,7 @@ import server/attachments
 import server/saved_state { Tx }
 import server/store
 import ./bills { Bills, Change, Measure, Place, Step }
+import ./footprint { Footprint }
 import ./formats { Contents, Kind }
 import ./matching { Findings, Tallied }
 
@@ -109,6 +110,12 @@ pub Report is StandIn {
 
 data SavedReport { reconciled_at: Moment, findings: Frozen<Findings> }
 
+pub data FootprintIndexes { total: store.Index<Int> }  // Every row has the key 0.
+
+pub FootprintIndexes is store.Indexes<Text, Size> {
+  fn add_keys(edit self, _id: Text, bytes: Size) { @total.add_amount(0, bytes) }
+}
+
 pub type State {
   pub agents: store.Table<Text, Agent> = store.Table(),      // by member id
   pub terminals: store.Table<Text, Moment> = store.Table(),  // when each got its first key
@@ -127,6 +134,9 @@ pub type State {
 
   // A cache for `entries_of`, by line, since counting 100,000 voyages holds up other writers.
   line_entries: store.Table<Text, Int, store.Unsaved> = store.Table(),
+
+  // A cache for `footprint`, by voyage.
+  footprints: store.Table<Text, Size, store.Unsaved, FootprintIndexes> = store.Table(),
 }
 
 pub State is store.Tables
@@ -144,6 +154,7 @@ pub fn State.remove_voyage(edit self, id: Str) {
     pending: _,
     reports: _,
     line_entries: _,
+    footprints: _,
   } = self
 
   @voyages.remove(id)
@@ -151,6 +162,7 @@ pub fn State.remove_voyage(edit self, id: Str) {
   _ = @contents.remove_range(:under(id))
   @pending.remove(id)
   @reports.remove(id)
+  @footprints.remove(id)
 }
 
 // Whether one of the voyage's documents has this arrival, even one that's withdrawn.
@@ -215,6 +227,23 @@ pub fn State.request_report(edit self, edit tx: Tx, id: Str) {
   voyage = @voyages.get(id) else panic("the caller has found the voyage")
   @reports.remove(id)
   @pending.put(id, Pending { line: voyage.line, revision: tx.new_id() })
+  @footprints.put(id, @footprint_of(id))
+}
+
+// The memory that all the voyages take once they're reconciled, in bytes. The first call after a
+// start has to measure them all.
+pub fn State.footprint(edit self) -> Int {
+  if @footprints.size() != @voyages.size() {
+    for id in @voyages.all().keys() { @footprints.put(id, @footprint_of(id)) }
+  }
+
+  @footprints.sum_by(it => it.total, 0)
+}
+
+fn State.footprint_of(self, id: Str) -> Size {
+  var measured = Footprint(files: @documents.count_under(id))
+  for row in @contents.all().under(id) { row.read(contents => measured.add(contents)) }
+  measured.total()
 }
 
 // A voyage's findings, with the state that they were worked out from.
@@ -385,8 +414,17 @@ pub State is saved_state.Stored {
 
   fn rules(before: State, after: State, edit tx: Tx) {
     // A new table won't compile until it's listed here.
-    State { agents, terminals, voyages, documents, contents, pending, reports, line_entries: _ } =
-      after
+    State {
+      agents,
+      terminals,
+      voyages,
+      documents,
+      contents,
+      pending,
+      reports,
+      line_entries: _,
+      footprints: _,
+    } = after
 
     by_staff = tx.role >= staff_role
     kept_agents = tx.keeps_rule(

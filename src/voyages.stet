@@ -7,6 +7,7 @@ import ./access { Party }
 import ./formats { Kind }
 import ./matching { Totals }
 import ./paging { Page, Wanted }
+import ./room
 import ./state { Code, database, is_report_of, State, Title, Voyage }
 
 pub fn add_routes(edit router: http.Router<Text>) {
@@ -106,6 +107,7 @@ fn open_voyage(caller: SignedIn<Text>, request: Request, new: NewVoyage) -> Resp
 
     state.voyages.insert(id, voyage)
     state.request_report(edit tx, id)
+    room.check(state.footprint())
     Created(view_of(id, voyage)).respond()
   })
 }

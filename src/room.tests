@@ -1,0 +1,109 @@
+// A scene has no memory limit, so these give the voyages a little room. The scripts in test/ show
+// that the real limit is safe.
+import tasks
+import server/scenarios { Reply, power_loss, set_disk_fault, start, wait }
+import ./scenes { Call, correction, merge, open_call, post_voyage, staff, with_room }
+
+with scenarios
+
+// This holds one voyage with a manifest of 1,000 lines, but not two.
+const little = 800_000
+
+// It can be sent as a tally too.
+fn sheet_of(lines: Int, first: Int = 1) -> Text {
+  "bill,container,packages\n"
+    + List.filled_by(lines, at => "B{first + at},C{first + at},1\n").join("")
+}
+
+fn is_full(reply: Reply) -> Bool { reply.status() == 507 and reply.text_at("error") == "memory" }
+
+// Opens voyages until there's no room for another.
+fn fill_up(call: Call) {
+  var number = 0
+  while not is_full(post_voyage(call.agent, "{number}", "T1")) {
+    number += 1
+    expect number < 1_000
+  }
+}
+
+test "a full server refuses all that would add to it, until staff delete a voyage" {
+  set_time_limit(5m)
+  with_room(little, () => {
+    call = open_call()
+    next = call.next("702W")
+    expect call.upload("manifest/1", sheet_of(1_500)).status() == 201
+    expect next.upload("manifest/1", sheet_of(1)).status() == 201
+    fill_up(call)
+    if each(false, true) {
+      power_loss()
+      start([])
+    }
+
+    files = [
+      ("manifest/2", sheet_of(10, first: 2)),
+      ("amendment/1", merge("B1", "M")),
+      ("correction/1", correction(["recount,C1,,2,,x\n".repeat(20)])),
+      ("tally/1", sheet_of(1)),
+    ]
+    for (path, text) in files { expect is_full(next.upload(path, text)) }
+    expect is_full(post_voyage(call.agent, "703E", "T1"))
+    expect next.file_names() == ["1"] and next.report().int_at("totals.short") == 1
+
+    // A file can still be sent again, and its own faults come first.
+    expect call.upload("manifest/1", sheet_of(1_500)).status() == 200
+    expect next.upload("manifest/2", sheet_of(10)).text_at("error") == "bill_exists"
+
+    expect staff().delete(call.path).status() == 204
+    for (path, text) in files { expect next.upload(path, text).status() == 201 }
+    expect post_voyage(call.agent, "703E", "T1").status() == 201
+  })
+}
+
+test "a file can be withdrawn from a full server, which makes room" {
+  set_time_limit(5m)
+  with_room(little, () => {
+    call = open_call()
+    expect call.upload("manifest/1", sheet_of(1_500)).status() == 201
+    fill_up(call)
+    expect call.withdraw("manifest/1").status() == 204
+    expect call.upload("manifest/2", sheet_of(1_400)).status() == 201
+  })
+}
+
+test "of two manifests that arrive together, only one gets the last room" {
+  set_time_limit(5m)
+  with_room(little, () => {
+    first = open_call()
+    calls = [first, first.rival()]
+    statuses = simulate(
+      only: [],
+      () => tasks.map_index(2, i => calls[i].upload("manifest/1", sheet_of(1_000)).status()),
+    )
+    expect statuses.sorted() == [201, 507]
+  })
+}
+
+test "whether a tally is refused doesn't depend on whether its containers are manifested" {
+  with_room(little, () => {
+    call = open_call()
+    expect call.upload("manifest/1", sheet_of(1_500)).status() == 201
+    first = each(1, 5_000)
+    expect is_full(call.upload("tally/1", sheet_of(500, first)))
+    expect call.upload("tally/1", sheet_of(100, first)).status() == 201
+  })
+}
+
+test "measuring the voyages doesn't keep the server from starting on a full disk" {
+  with_room(little, () => {
+    call = open_call()
+    expect call.upload("manifest/1", sheet_of(1_500)).status() == 201
+    _ = call.report()
+    set_disk_fault(:full)
+    start([])
+    expect call.report().int_at("totals.short") == 1_500
+
+    set_disk_fault(:ok)
+    wait(1m)
+    expect is_full(call.upload("manifest/2", sheet_of(1_000, first: 5_000)))
+  })
+}
