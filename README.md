@@ -94,8 +94,9 @@ for each entry. src/footprint.stet has the details.
 | Voyage, and each of its files | 2 KB, and 1.2 KB |
 
 So 512 MiB holds 133 voyages of 5,000 containers, and 4 GiB eight times as many. That's a quarter
-more than the advice on `LINE_ENTRIES` allows. The advice leaves out voyages and files, which matter
-if a voyage has under 50 containers or so. At each start, the log says how full the server is:
+more than the advice on `LINE_ENTRIES` allows. It falls short of that advice only if most voyages
+have under 50 containers or so, or most entries are in corrections that each add over 32,000
+containers with the longest numbers. At each start, the log says how full the server is:
 
     room: the voyages count as 263 MiB, and may come to 320 MiB
 

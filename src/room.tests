@@ -6,7 +6,7 @@ import ./scenes { Call, correction, merge, open_call, post_voyage, staff, with_r
 
 with scenarios
 
-// This holds one voyage with a manifest of 1,000 lines, but not two.
+// This holds a manifest of 1,500 lines, and little else.
 const little = 800_000
 
 // It can be sent as a tally too.
@@ -72,12 +72,12 @@ test "a file can be withdrawn from a full server, which makes room" {
 
 test "of two manifests that arrive together, only one gets the last room" {
   set_time_limit(5m)
-  with_room(little, () => {
+  with_room(little / 100, () => {
     first = open_call()
     calls = [first, first.rival()]
     statuses = simulate(
       only: [],
-      () => tasks.map_index(2, i => calls[i].upload("manifest/1", sheet_of(1_000)).status()),
+      () => tasks.map_index(2, i => calls[i].upload("manifest/1", sheet_of(5)).status()),
     )
     expect statuses.sorted() == [201, 507]
   })

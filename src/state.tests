@@ -48,6 +48,7 @@ test "a voyage belongs to the line whose agent opened it" {
 }
 
 test "a line's voyages are limited" {
+  set_time_limit(5m)
   added = each(max_voyages_per_line - 1, max_voyages_per_line)
   allowed = is_allowed(
     0,

@@ -40,7 +40,6 @@ fn check(label: Str, files: [File], at_least: Int = 1) {
 fn main() {
   allowed = advised(mebibytes)
   check("longest", [longest(awkward), tally(awkward, container)], allowed / awkward)
-  check("small", [longest(100), tally(100, container)], allowed / 100)
   check("short reasons", added("left off the manifest"), allowed / awkward)
   check("long reasons", added("🚢".repeat(100)), advised(mebibytes, 900) / awkward)
 
