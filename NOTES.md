@@ -2,10 +2,11 @@
 
 ## Open questions about the spec
 
-- Is it acceptable that a terminal which fills the server on purpose can measure the room that's left?
-  The ticket lets it learn that the server is full. By finding that point again and again, it could
-  work out how large the paperwork is, or how many of an accepted tally's containers were manifested.
-  Hiding that would take twice the memory for each container, so it isn't hidden.
+- May a terminal that fills the server on purpose measure the room that's left? It may learn that the
+  server is full. But by finding that point again and again, it could work out how large the
+  paperwork is, or how many of an accepted tally's containers were manifested. Any limit that lines
+  and terminals share allows the first, and the second is the price of taking all that the advice on
+  `LINE_ENTRIES` allows. So neither is hidden.
 
 ## Rules that must always hold
 
