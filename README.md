@@ -77,6 +77,8 @@ as $ann /voyages/$id/discrepancies.csv
 | `packages_missing` | manifested, and tallied once with fewer packages |
 | `unmanifested` | tallied, and on no bill |
 
+Manifests list only the cargo for this port, so `over` doesn't mean "meant for another port".
+
 ## When the server is full
 
 **All voyages together may count as five eighths of `STET_MEMORY`.** An upload or a new voyage that
@@ -138,7 +140,8 @@ as $ann /voyages
 
 `totals` is the report's, and is left out while the voyage is being reconciled. `changed_at` is when
 a file was last uploaded or withdrawn, and is left out if there are none. A terminal mustn't learn of
-the paperwork, so it gets no `totals`, and its `changed_at` covers only the tallies.
+the paperwork, so it gets no `totals`, and its `changed_at` covers only the tallies. A refused file,
+a file that's sent again, a second withdrawal and a restart don't move `changed_at`.
 
 ## Corrections
 
@@ -195,6 +198,9 @@ gives them and in its order. They don't count, and neither sheet mentions them.
 | `GET /voyages/:id/discrepancies.csv` | its line, staff | Every container that didn't match |
 | `GET /voyages/:id/corrections.csv` | its line, staff | The record of corrections |
 | `GET /healthz` | anyone | Readiness |
+
+The port's staff make all accounts and keys, so that a shipping line can't tally its own cargo, or
+take more turns by signing up twice.
 
 The report and both sheets get 409 `reconciling` from an upload until the voyage has been reconciled
 again, usually within a second. An error is `{"error": code, "message": text}`. Lists of agents and

@@ -1,5 +1,6 @@
 // Runs generated uploads and withdrawals on the server and on a plain model, and compares all that
-// a line is sent. The model is written from NOTES.md, and uses none of the server's code.
+// a line is sent. The model is written from README.md and NOTES.md, and uses none of the server's
+// code.
 import json { Json }
 import server/scenarios { power_loss, start }
 import ./scenes { Call, agent, correction, open_call, post_voyage, with_server }

@@ -138,8 +138,8 @@ test "the server doesn't start unless LINE_ENTRIES is a positive whole number" {
   })
 }
 
-// A plain model of the limit, written from NOTES.md. Voyages 0 and 1 are one line's, and 2 and 3
-// another's.
+// A plain model of the limit, written from README.md and NOTES.md. Voyages 0 and 1 are one line's,
+// and 2 and 3 another's.
 type Lines = Int where 1 <= it <= 4
 type Limit = Int where 1 <= it <= 9
 
