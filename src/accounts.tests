@@ -1,6 +1,7 @@
-import json
 import server/scenarios { TestClient, anonymous, checkpoint, kill, power_loss, start }
-import ./scenes { agent, logged_in, open_call, post_agent, staff, with_server }
+import ./scenes {
+  agent, logged_in, open_call, post_agent, post_login, staff, tally_of_c1, with_server,
+}
 
 with scenarios
 
@@ -60,10 +61,7 @@ test "an agent can replace the password that staff gave them" {
   })
 }
 
-fn login_status(name: Str) -> Int {
-  login = json.object().put("name", name).put("password", "{name} password")
-  anonymous().post("/login", login.finish()).status()
-}
+fn login_status(name: Str) -> Int { post_login(name).status() }
 
 // An empty value stands for a variable that isn't set.
 fn start_with(added: Str, removed: Str) {
@@ -82,7 +80,7 @@ test "a staff account can be replaced, and what it made keeps working" {
       expect port.delete(call.path).status() == 401
     }
 
-    expect call.upload("tally/h", "container,packages\nC1,10\n").status() == 201
+    expect call.upload("tally/h", tally_of_c1).status() == 201
     start_with(added: "port", removed: "")
     expect login_status("port") == 401
   })

@@ -4,14 +4,14 @@ import json
 import tasks
 import server/scenarios { Reply, start }
 import ./scenes {
-  Call, agent, blames_line, correction, logged_in, manifest, open_call, post_agent, staff,
-  with_server,
+  Call, agent, blames_line, correction, is_refused, logged_in, manifest, mixed_tally, open_call,
+  post_agent, staff, with_server,
 }
 
 with scenarios
 
 // The manifest m has C1 and C2 on A, and C3 on B. The amendment a leaves C1 on A1, and the others
-// on C. The tally h matches C1, lacks C2, has too much in C3, and has C9 too.
+// on C. Then comes the tally h.
 fn landed_call() -> Call {
   call = open_call()
   steps = [
@@ -20,7 +20,7 @@ fn landed_call() -> Call {
   ]
   expect call.upload("manifest/m", manifest).status() == 201
   expect call.upload("amendment/a", amendment_of(steps)).status() == 201
-  expect call.upload("tally/h", "container,packages\nC1,10\nC3,31\nC9,5\n").status() == 201
+  expect call.upload("tally/h", mixed_tally).status() == 201
   call
 }
 
@@ -56,10 +56,6 @@ fn Call.rows_of(self, sheet: Str) -> List<Text> {
 fn Call.discrepancies(self) -> List<Text> { @rows_of("discrepancies.csv") }
 
 fn Call.record(self) -> List<Text> { @rows_of("corrections.csv") }
-
-fn is_refused(reply: Reply, status: Int, code: Str) -> Bool {
-  reply.status() == status and reply.text_at("error") == code
-}
 
 test "a correction mends the discrepancies, until it's withdrawn" {
   with_server(() => {

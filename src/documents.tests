@@ -1,19 +1,17 @@
 import tasks
 import server/scenarios
 import ./scenes {
-  agent, blames_line, correction, logged_in, manifest, merge, open_call, post_agent, staff,
-  terminal, with_server,
+  agent, blames_line, correction, is_refused, logged_in, manifest, merge, mixed_tally, open_call,
+  post_agent, staff, tally_of_c1, terminal, with_server,
 }
 
 with scenarios
-
-const hatch = "container,packages\nC1,10\n"
 
 test "each upload is kept as it was sent, and they're listed in order" {
   with_server(() => {
     call = open_call()
     files = [
-      ("tally/z.csv", hatch),
+      ("tally/z.csv", tally_of_c1),
       ("manifest/m.csv", manifest),
       ("amendment/a.json", merge("A", "M")),
     ]
@@ -30,9 +28,9 @@ test "each upload is kept as it was sent, and they're listed in order" {
 test "a file that's sent again counts once, and can't be overwritten" {
   with_server(() => {
     call = open_call()
-    expect call.upload("tally/1", hatch).status() == 201
-    expect call.upload("tally/1", hatch).status() == 200
-    expect call.upload("tally/1", "{hatch}C2,20\n").text_at("error") == "name_taken"
+    expect call.upload("tally/1", tally_of_c1).status() == 201
+    expect call.upload("tally/1", tally_of_c1).status() == 200
+    expect call.upload("tally/1", "{tally_of_c1}C2,20\n").text_at("error") == "name_taken"
     expect call.agent.get("{call.path}/documents").int_at("items.size") == 1
   })
 }
@@ -41,20 +39,20 @@ test "a tally that's sent again under another name is refused, until the first i
   with_server(() => {
     call = open_call()
     _ = call.upload("manifest/1", manifest)
-    expect call.upload("tally/h1", hatch).status() == 201
-    again = call.upload("tally/h2", hatch)
-    expect again.status() == 409 and again.text_at("error") == "duplicate_file"
+    expect call.upload("tally/h1", tally_of_c1).status() == 201
+    again = call.upload("tally/h2", tally_of_c1)
+    expect is_refused(again, 409, "duplicate_file")
     expect again.text_at("message") == "The voyage already has this tally, as h1."
-    expect call.upload("tally/h1", hatch).status() == 200
+    expect call.upload("tally/h1", tally_of_c1).status() == 200
     expect call.report().text_at("bills.0.containers.0.outcome") == "matched"
-    expect call.next("702W").upload("tally/h2", hatch).status() == 201
+    expect call.next("702W").upload("tally/h2", tally_of_c1).status() == 201
 
     _ = call.withdraw("tally/h1")
-    expect call.upload("tally/h2", hatch).status() == 201
+    expect call.upload("tally/h2", tally_of_c1).status() == 201
     expect call.report().text_at("bills.0.containers.0.outcome") == "matched"
 
     // The answer for a name that's been used comes first.
-    expect call.upload("tally/h1", hatch).text_at("error") == "name_taken"
+    expect call.upload("tally/h1", tally_of_c1).text_at("error") == "name_taken"
   })
 }
 
@@ -62,8 +60,8 @@ test "tallies that only overlap both count" {
   with_server(() => {
     call = open_call()
     _ = call.upload("manifest/1", manifest)
-    expect call.upload("tally/h1", hatch).status() == 201
-    expect call.upload("tally/h2", "{hatch}C2,20\n").status() == 201
+    expect call.upload("tally/h1", tally_of_c1).status() == 201
+    expect call.upload("tally/h2", "{tally_of_c1}C2,20\n").status() == 201
     report = call.report()
     expect report.text_at("bills.0.containers.0.outcome") == "over"
     expect report.int_at("bills.0.containers.0.times_tallied") == 2
@@ -76,8 +74,10 @@ test "tallies that only overlap both count" {
 test "of two copies of a tally that arrive together, one is refused" {
   with_server(() => {
     call = open_call()
-    statuses =
-      simulate(only: [], () => tasks.map_index(2, i => call.upload("tally/h{i}", hatch).status()))
+    statuses = simulate(
+      only: [],
+      () => tasks.map_index(2, i => call.upload("tally/h{i}", tally_of_c1).status()),
+    )
     expect statuses.sorted() == [201, 409]
   })
 }
@@ -88,19 +88,19 @@ test "only the line writes its paperwork, and only the terminal its tallies" {
     (tally_path, manifest_path) =
       ("{call.path}/documents/tally/1", "{call.path}/documents/manifest/1")
     for client in [call.agent, staff()] {
-      expect client.put(tally_path, hatch, :text).status() == 403
+      expect client.put(tally_path, tally_of_c1, :text).status() == 403
     }
 
     for client in [call.gate, staff()] {
       expect client.put(manifest_path, manifest, :text).status() == 403
     }
 
-    expect terminal("T2").put(tally_path, hatch, :text).status() == 404
+    expect terminal("T2").put(tally_path, tally_of_c1, :text).status() == 404
     expect agent("bo", "MSCU").put(manifest_path, manifest, :text).status() == 404
 
     key_id = staff().get("/terminals/T1/keys").text_at("items.0.id")
     _ = staff().delete("/terminals/T1/keys/{key_id}")
-    expect call.gate.put(tally_path, hatch, :text).status() == 401
+    expect call.gate.put(tally_path, tally_of_c1, :text).status() == 401
   })
 }
 
@@ -137,9 +137,9 @@ test "a stranger or an agent who has left can't amend a line's bills" {
 test "a terminal sees only the tallies" {
   with_server(() => {
     call = open_call()
-    _ = (call.upload("manifest/1", manifest), call.upload("tally/1", hatch))
+    _ = (call.upload("manifest/1", manifest), call.upload("tally/1", tally_of_c1))
     expect call.gate.get("{call.path}/documents").int_at("items.size") == 1
-    expect call.gate.get("{call.path}/documents/tally/1").body == hatch
+    expect call.gate.get("{call.path}/documents/tally/1").body == tally_of_c1
     expect call.gate.get("{call.path}/documents/manifest/1").status() == 403
   })
 }
@@ -151,7 +151,7 @@ test "an amendment that closes a loop is rejected, and isn't kept" {
     expect call.upload("amendment/1", merge("A", "M")).status() == 201
     expect call.upload("amendment/2", merge("M", "N")).status() == 201
     looped = call.upload("amendment/3", merge("N", "A"))
-    expect looped.status() == 409 and looped.text_at("error") == "amendment_loops"
+    expect is_refused(looped, 409, "amendment_loops")
     expect looped.text_at("message") == "The amendments loop back to bill A."
     expect call.upload("amendment/3", merge("N", "P")).status() == 201
   })
@@ -221,7 +221,7 @@ test "a tally that ends with a total is refused" {
   with_server(() => {
     call = open_call()
     _ = call.upload("manifest/1", manifest)
-    expect blames_line(call.upload("tally/h1", "{hatch}C2,20\nC3,30\nTOTAL,60\n"), 5)
+    expect blames_line(call.upload("tally/h1", "{tally_of_c1}C2,20\nC3,30\nTOTAL,60\n"), 5)
     report = call.report()
     expect report.int_at("totals.short") == 3 and report.int_at("unmanifested.size") == 0
   })
@@ -230,14 +230,14 @@ test "a tally that ends with a total is refused" {
 test "a withdrawn file stays on record, and keeps its name" {
   with_server(() => {
     call = open_call()
-    _ = call.upload("tally/1", hatch)
+    _ = call.upload("tally/1", tally_of_c1)
     expect call.agent.delete("{call.path}/documents/tally/1").status() == 403
     for _ in 0..2 { expect call.withdraw("tally/1").status() == 204 }
     expect call.withdraw("tally/2").status() == 404
 
     expect call.agent.get("{call.path}/documents").contains("withdrawn_at")
-    expect call.agent.get("{call.path}/documents/tally/1").body == hatch
-    expect call.upload("tally/1", hatch).text_at("error") == "name_taken"
+    expect call.agent.get("{call.path}/documents/tally/1").body == tally_of_c1
+    expect call.upload("tally/1", tally_of_c1).text_at("error") == "name_taken"
   })
 }
 
@@ -254,25 +254,25 @@ test "a manifest can be replaced once no amendment depends on it" {
   })
 }
 
-fn is_refused_as_a_piece(reply: scenarios.Reply) -> Bool {
-  reply.status() == 400 and reply.text_at("error") == "partial_file"
-}
-
 test "a piece of a file isn't taken for all of it" {
   with_server(() => {
-    (call, tally) = (open_call(), "container,packages\nC1,10\nC3,31\nC9,5\n")
+    call = open_call()
     for (client, path, text, range) in [
-      (call.gate, "tally/h", tally[..29], "bytes 0-28/36"),
-      (call.gate, "tally/h", tally[..], "bytes 0-35/36"),
+      (call.gate, "tally/h", mixed_tally[..29], "bytes 0-28/36"),
+      (call.gate, "tally/h", mixed_tally[..], "bytes 0-35/36"),
       (call.agent, "manifest/m", manifest[..32], "bytes 0-31/48"),
     ] {
       ranged = client.with_header("content-range", range)
-      expect is_refused_as_a_piece(ranged.put("{call.path}/documents/{path}", text, :text))
+      expect is_refused(
+        ranged.put("{call.path}/documents/{path}", text, :text),
+        400,
+        "partial_file",
+      )
     }
 
     expect call.file_names().is_empty()
     expect call.upload("manifest/m", manifest).status() == 201
-    expect call.upload("tally/h", tally).status() == 201
+    expect call.upload("tally/h", mixed_tally).status() == 201
     expect call.report().json_at("totals")
       == `{"matched":1,"short":1,"over":1,"unmanifested":1,"packages_missing":0}`
   })
@@ -312,7 +312,7 @@ test "any piece of any file is refused, if the caller may upload it, and nothing
             .call_with_bytes("PUT", "{call.path}/documents/{path}", bytes)
         })
 
-        expect is_refused_as_a_piece(replies[0])
+        expect is_refused(replies[0], 400, "partial_file")
         expect replies[1].status() == 403 and replies[2].status() == 404
       }
     }

@@ -4,9 +4,7 @@ import json
 import server/access_test { Customer }
 import server/request_search
 import server/scenarios
-import ./scenes {
-  Call, correction, logged_in, merge, post_agent, post_voyage, staff, terminal, with_server,
-}
+import ./scenes { Call, correction, logged_in, merge, post_agent, staff, terminal, with_server }
 
 with scenarios
 
@@ -15,9 +13,7 @@ fn set_up_customer(name: Str) -> Customer {
   (port, code) = (staff(), name.upper_ascii())
   _ = post_agent(port, name, code)
   spare_id = post_agent(port, "{name}2", code).text_at("id")
-  agent = logged_in(name)
-  gate = terminal(code)
-  call = Call { agent, gate, path: "/voyages/{post_voyage(agent, name, code).text_at("id")}" }
+  call = Call(logged_in(name), terminal(code), number: name)
   _ = call.upload("manifest/first", "bill,container,packages\n{code},{code}1,1\nB,{code}2,2\n")
   _ = call.upload("amendment/first", merge("B", code))
   _ = call.upload("correction/first", correction(["recount,{code}2,,3,,recounted"]))
@@ -27,7 +23,7 @@ fn set_up_customer(name: Str) -> Customer {
   _ = logged_in("{name}2").post("/password", change.finish())
 
   Customer {
-    people: [agent, gate],
+    people: [call.agent, call.gate],
     staff: [port],
     staff_only: ["/agents/*", "/terminals/*", "DELETE /voyages/:id"],
     leavers: [(logged_in("{name}2"), port.new_request("DELETE", "/agents/{spare_id}", ""))],

@@ -3,7 +3,7 @@
 // code.
 import json { Json }
 import server/scenarios { power_loss, start }
-import ./scenes { Call, agent, correction, open_call, post_voyage, with_server }
+import ./scenes { Call, correction, open_call, with_server }
 
 with scenarios
 
@@ -417,14 +417,8 @@ test "each voyage's report and sheets agree with a plain model" (first: Few<Line
   set_time_limit(5m)
   with_server(() => {
     // Two lines' voyages share a terminal, and use the same numbers for their cargo.
-    (ours, bo) = (open_call(), agent("bo", "MSCU"))
-    theirs = Call {
-      ..ours,
-      agent: bo,
-      path: "/voyages/{post_voyage(bo, "701E", "T1").text_at("id")}",
-    }
-
-    calls = [ours, theirs]
+    ours = open_call()
+    calls = [ours, ours.rival()]
     var files = [List<File>(), List<File>()], sent = List<Paper>()
     for at in 0..2 {
       act(calls[at], edit files[at], edit sent, :declare(first), 99)

@@ -3,12 +3,11 @@
 // doesn't finish here, since it tries every three words in a document's path.
 import server/scenarios { Reply, TestClient }
 import ./scenes {
-  Call, agent, correction, manifest, merge, open_call, post_voyage, staff, terminal, with_server,
+  Call, agent, correction, manifest, merge, mixed_tally, open_call, post_voyage, staff, terminal,
+  with_server,
 }
 
 with scenarios
-
-const hatch = "container,packages\nC1,10\nC9,1\n"
 
 fn shown(reply: Reply) -> Text { "{reply.status()} {reply.body}" }
 
@@ -45,7 +44,7 @@ test "no other line or terminal can tell that a voyage exists" {
     expect post_voyage(bo, "700W", "T2").status() == 201
     call = open_call()
     upload_paperwork(call)
-    expect call.upload("tally/1", hatch).status() == 201
+    expect call.upload("tally/1", mixed_tally).status() == 201
     _ = call.report()
 
     (outsider, kinds) = (each(bo, other_gate), ["manifest", "amendment", "correction", "tally"])
@@ -58,7 +57,7 @@ test "no other line or terminal can tell that a voyage exists" {
 test "a terminal can't tell whether its voyage has any paperwork" {
   with_server(() => {
     call = open_call()
-    expect call.upload("tally/1", hatch).status() == 201
+    expect call.upload("tally/1", mixed_tally).status() == 201
     kinds = ["manifest", "amendment", "correction"]
     without_paperwork = answers_to(call.gate, call.path, kinds)
     upload_paperwork(call)

@@ -1,25 +1,16 @@
 // What a line or a terminal may hold, over all of its voyages.
 import tasks
 import server/attachments
-import server/scenarios { Reply, start }
+import server/scenarios { start }
 import ./main
 import ./scenes {
-  Call, agent, correction, merge, open_call, post_voyage, staff, terminal, with_quotas, with_server,
+  Call, agent, correction, is_refused, merge, open_call, sheet_of, staff, terminal, with_quotas,
+  with_server,
 }
 
 with scenarios
 
 fn restart_with_limit(entries: Int) { start(["LINE_ENTRIES={entries}"]) }
-
-// Each line has its own bill and container, numbered from `first`. It can be sent as a tally too.
-fn sheet_of(lines: Int, first: Int = 1) -> Text {
-  "bill,container,packages\n"
-    + List.filled_by(lines, at => "B{first + at},C{first + at},1\n").join("")
-}
-
-fn is_over_quota(reply: Reply) -> Bool {
-  reply.status() == 403 and reply.text_at("error") == "over_quota"
-}
 
 test "each line and each terminal has its own quota of files" {
   sheet = sheet_of(1)
@@ -29,15 +20,13 @@ test "each line and each terminal has its own quota of files" {
     expect maeu.upload("tally/1", sheet).status() == 201
 
     // Both quotas are used up, even for another agent, key and voyage.
-    next = Call { ..maeu, agent: agent("al", "MAEU"), gate: terminal("T1") }.next("702W")
-    expect is_over_quota(next.upload("manifest/1", sheet))
-    expect is_over_quota(next.upload("tally/1", sheet))
+    next = Call(agent("al", "MAEU"), terminal("T1"), "702W")
+    expect is_refused(next.upload("manifest/1", sheet), 403, "over_quota")
+    expect is_refused(next.upload("tally/1", sheet), 403, "over_quota")
 
     // Others still have theirs, even if a line's code is a terminal's too.
     for (name, line, code) in [("cy", "CMDU", "T2"), ("di", "T1", "MAEU")] {
-      (their_agent, gate) = (agent(name, line), terminal(code))
-      path = "/voyages/{post_voyage(their_agent, "701E", code).text_at("id")}"
-      other = Call { agent: their_agent, gate, path }
+      other = Call(agent(name, line), terminal(code))
       expect other.upload("manifest/1", sheet).status() == 201
       expect other.upload("tally/1", sheet).status() == 201
     }
@@ -50,7 +39,7 @@ test "a line that has too many files is told so, before its limit of entries" {
     call = open_call()
     expect call.upload("manifest/1", sheet_of(1)).status() == 201
     refused = call.upload("manifest/2", sheet_of(each(1, 2), first: 2))
-    expect refused.status() == 507 and refused.text_at("error") == "too_many_files"
+    expect is_refused(refused, 507, "too_many_files")
   })
 }
 
@@ -62,9 +51,9 @@ test "a line's entries are limited over all of its voyages" {
     expect first.upload("manifest/three", sheet_of(3)).status() == 201
     expect second.upload("manifest/two", sheet_of(2)).status() == 201
     one = sheet_of(1, first: 4)
-    expect is_over_quota(first.upload("manifest/one", one))
+    expect is_refused(first.upload("manifest/one", one), 403, "over_quota")
     restart_with_limit(5)
-    expect is_over_quota(first.upload("manifest/one", one))
+    expect is_refused(first.upload("manifest/one", one), 403, "over_quota")
     expect first.upload("manifest/three", sheet_of(3)).status() == 200
     expect first.upload("tally/six", sheet_of(6)).status() == 201
     expect first.rival().upload("manifest/five", sheet_of(5)).status() == 201
@@ -72,9 +61,9 @@ test "a line's entries are limited over all of its voyages" {
     expect first.upload("manifest/one", one).status() == 201
 
     // The line now holds four entries, and a merge has two. Any other refusal comes first.
-    expect is_over_quota(first.upload("amendment/1", merge("B1", "M")))
+    expect is_refused(first.upload("amendment/1", merge("B1", "M")), 403, "over_quota")
     unknown = first.upload("amendment/1", merge("X", "M"))
-    expect unknown.status() == 409 and unknown.text_at("error") == "unknown_bill"
+    expect is_refused(unknown, 409, "unknown_bill")
 
     // A line that's past the limit keeps what it has.
     reports = [first.report().body, second.report().body]
@@ -125,7 +114,7 @@ test "whatever fails, a manifest that's retried takes up its entries once" {
     _ = call.upload("manifest/1", sheet_of(1))
     _ = simulate(() => call.upload("manifest/2", sheet_of(2, first: 2)))
     expect call.upload("manifest/2", sheet_of(2, first: 2)).status() is 200 | 201
-    expect is_over_quota(call.upload("manifest/3", sheet_of(3, first: 4)))
+    expect is_refused(call.upload("manifest/3", sheet_of(3, first: 4)), 403, "over_quota")
     expect call.upload("manifest/3", sheet_of(2, first: 4)).status() == 201
   })
 }
@@ -174,7 +163,7 @@ fn Port.upload(edit self, voyage: Int, file: File) {
   (call, names) = (@calls[voyage], @calls[voyage].file_names())
   reply = call.upload(file.path, file.text)
   if file.entries > 0 and held + file.entries > @limit {
-    expect is_over_quota(reply) and call.file_names() == names
+    expect is_refused(reply, 403, "over_quota") and call.file_names() == names
   } else {
     expect reply.status() == 201
     @files[voyage].push(file)

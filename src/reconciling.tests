@@ -1,6 +1,6 @@
 import tasks
 import server/scenarios { Reply, power_loss, set_disk_fault, start, wait }
-import ./scenes { Call, agent, manifest, open_call, post_voyage, staff, with_server }
+import ./scenes { Call, agent, manifest, open_call, staff, with_server }
 
 with scenarios
 
@@ -104,8 +104,8 @@ test "on the real server, a line's voyage doesn't wait behind another line's bac
 
     // Each report then takes a while to save, so a backlog builds up.
     set_disk_fault(:slow(500ms))
-    ids = tasks.map_index(40, i => post_voyage(big.agent, "{i}", "T1").text_at("id"))
-    small = Call { ..big, agent: bo, path: "/voyages/{post_voyage(bo, "1", "T1").text_at("id")}" }
+    backlog = tasks.map_index(40, i => big.next("{i}"))
+    small = Call(bo, big.gate)
 
     // After a restart, the turns are worked out from what was saved.
     if each(false, true) {
@@ -114,8 +114,8 @@ test "on the real server, a line's voyage doesn't wait behind another line's bac
     }
 
     _ = small.report()
-    waiting = ids.count(id => big.agent.get("/voyages/{id}/report").status() == 409)
+    waiting = backlog.count(call => call.agent.get("{call.path}/report").status() == 409)
     expect waiting >= 20
-    for id in ids { _ = Call { ..big, path: "/voyages/{id}" }.report() }
+    for call in backlog { _ = call.report() }
   })
 }

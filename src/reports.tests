@@ -1,5 +1,7 @@
 import server/scenarios
-import ./scenes { Call, agent, manifest, merge, open_call, staff, with_server }
+import ./scenes {
+  Call, agent, is_refused, manifest, merge, mixed_tally, open_call, staff, tally_of_c1, with_server,
+}
 
 with scenarios
 
@@ -35,9 +37,9 @@ test "a report that's out of date is never sent" {
     _ = call.upload("manifest/1", manifest)
     expect call.report().int_at("totals.short") == 3
 
-    _ = call.upload("tally/1", "container,packages\nC1,10\n")
+    _ = call.upload("tally/1", tally_of_c1)
     early = call.agent.get("{call.path}/report")
-    expect early.status() == 409 and early.text_at("error") == "reconciling"
+    expect is_refused(early, 409, "reconciling")
     expect call.report().int_at("totals.short") == 2
 
     _ = call.withdraw("tally/1")
@@ -135,7 +137,7 @@ test "a line that replaces its manifest to fit the tally can't hide that from th
   with_server(() => {
     call = open_call()
     _ = call.upload("manifest/m", manifest)
-    _ = call.upload("tally/h", "container,packages\nC1,10\nC3,31\nC9,5\n")
+    _ = call.upload("tally/h", mixed_tally)
     expect call.report().json_at("withdrawn") == "[]"
 
     _ = call.withdraw("manifest/m")

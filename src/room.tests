@@ -1,26 +1,20 @@
 // A scene has no memory limit, so these give the voyages a little room. The scripts in test/ show
 // that the real limit is safe.
 import tasks
-import server/scenarios { Reply, power_loss, set_disk_fault, start, wait }
-import ./scenes { Call, correction, merge, open_call, post_voyage, staff, with_room }
+import server/scenarios { power_loss, set_disk_fault, start, wait }
+import ./scenes {
+  Call, correction, is_refused, merge, open_call, post_voyage, sheet_of, staff, with_room,
+}
 
 with scenarios
 
 // This holds a manifest of 1,500 lines, and little else.
 const little = 800_000
 
-// It can be sent as a tally too.
-fn sheet_of(lines: Int, first: Int = 1) -> Text {
-  "bill,container,packages\n"
-    + List.filled_by(lines, at => "B{first + at},C{first + at},1\n").join("")
-}
-
-fn is_full(reply: Reply) -> Bool { reply.status() == 507 and reply.text_at("error") == "memory" }
-
 // Opens voyages until there's no room for another.
 fn fill_up(call: Call) {
   var number = 0
-  while not is_full(post_voyage(call.agent, "{number}", "T1")) {
+  while not is_refused(post_voyage(call.agent, "{number}", "T1"), 507, "memory") {
     number += 1
     expect number < 1_000
   }
@@ -45,8 +39,8 @@ test "a full server refuses all that would add to it, until staff delete a voyag
       ("correction/1", correction(["recount,C1,,2,,x\n".repeat(20)])),
       ("tally/1", sheet_of(1)),
     ]
-    for (path, text) in files { expect is_full(next.upload(path, text)) }
-    expect is_full(post_voyage(call.agent, "703E", "T1"))
+    for (path, text) in files { expect is_refused(next.upload(path, text), 507, "memory") }
+    expect is_refused(post_voyage(call.agent, "703E", "T1"), 507, "memory")
     expect next.file_names() == ["1"] and next.report().int_at("totals.short") == 1
 
     // A file can still be sent again, and its own faults come first.
@@ -88,7 +82,7 @@ test "whether a tally is refused doesn't depend on whether its containers are ma
     call = open_call()
     expect call.upload("manifest/1", sheet_of(1_500)).status() == 201
     first = each(1, 5_000)
-    expect is_full(call.upload("tally/1", sheet_of(500, first)))
+    expect is_refused(call.upload("tally/1", sheet_of(500, first)), 507, "memory")
     expect call.upload("tally/1", sheet_of(100, first)).status() == 201
   })
 }
@@ -104,6 +98,6 @@ test "measuring the voyages doesn't keep the server from starting on a full disk
 
     set_disk_fault(:ok)
     wait(1m)
-    expect is_full(call.upload("manifest/2", sheet_of(1_000, first: 5_000)))
+    expect is_refused(call.upload("manifest/2", sheet_of(1_000, first: 5_000)), 507, "memory")
   })
 }

@@ -27,10 +27,12 @@ fn exit_code_with(quotas: attachments.Options, room: Room) -> u8 {
   0
 }
 
-pub fn logged_in(name: Str) -> TestClient {
-  login = json.object().put("name", name).put("password", "{name} password").finish()
-  as_user(name).with_login(anonymous().post("/login", login))
+pub fn post_login(name: Str) -> Reply {
+  login = json.object().put("name", name).put("password", "{name} password")
+  anonymous().post("/login", login.finish())
 }
+
+pub fn logged_in(name: Str) -> TestClient { as_user(name).with_login(post_login(name)) }
 
 pub fn staff() -> TestClient { logged_in("port") }
 
@@ -49,31 +51,41 @@ pub fn post_key(terminal: Str) -> Reply {
   staff().post("/terminals/{terminal}/keys", `{"label":"gate","password":"port password"}`)
 }
 
-// Returns a terminal's system, with a new key.
+// Returns a terminal's system, with a new key. The client's name is the terminal's code.
 pub fn terminal(code: Str) -> TestClient {
   as_user(code).with_header("authorization", "Bearer {post_key(code).text_at("key")}")
 }
 
-pub fn post_voyage(by: TestClient, number: Str, terminal_code: Str) -> Reply {
-  voyage = json.object().put("vessel", "Emma").put("number", number).put("terminal", terminal_code)
+pub fn post_voyage(by: TestClient, number: Str, terminal_code: Str, vessel: Str = "Emma") -> Reply {
+  voyage = json.object().put("vessel", vessel).put("number", number).put("terminal", terminal_code)
   by.post("/voyages", voyage.finish())
 }
 
-// A voyage of the line MAEU at the terminal T1, with a client for each of them.
-pub data Call { agent: TestClient, gate: TestClient, path: Text }
-
-pub fn open_call() -> Call {
-  (ann, gate) = (agent("ann", "MAEU"), terminal("T1"))
-  Call { agent: ann, gate, path: "/voyages/{post_voyage(ann, "701E", "T1").text_at("id")}" }
+// A voyage, with a client for its line and one for its terminal.
+pub type Call {
+  pub readonly agent: TestClient,
+  pub readonly gate: TestClient,
+  pub readonly path: Text,
 }
 
-// Opens another voyage of the same line, at T1.
-pub fn Call.next(self, number: Str) -> Call {
-  Call { ..self, path: "/voyages/{post_voyage(@agent, number, "T1").text_at("id")}" }
+// Has the agent open a voyage at the terminal whose system is `gate`.
+pub fn Call.new(agent: TestClient, gate: TestClient, number: Str = "701E") -> Call {
+  Call.opened(agent, gate, post_voyage(agent, number, gate.name))
 }
 
-// Opens a voyage of another line at T1, with a new agent.
-pub fn Call.rival(self) -> Call { Call { ..self, agent: agent("cy", "CMDU") }.next("701E") }
+// The voyage that this reply from `post_voyage` is about.
+pub fn Call.opened(agent: TestClient, gate: TestClient, reply: Reply) -> Call {
+  Call { agent, gate, path: "/voyages/{reply.text_at("id")}" }
+}
+
+// Opens a voyage of the line MAEU at the terminal T1.
+pub fn open_call() -> Call { Call(agent("ann", "MAEU"), terminal("T1")) }
+
+// Opens another voyage of the same line, at the same terminal.
+pub fn Call.next(self, number: Str) -> Call { Call(@agent, @gate, number) }
+
+// Opens a voyage of another line at the same terminal, with a new agent.
+pub fn Call.rival(self) -> Call { Call(agent("cy", "CMDU"), @gate) }
 
 // Uploads a document such as "tally/1", as whoever may.
 pub fn Call.upload(self, document: Str, text: Str) -> Reply {
@@ -104,11 +116,13 @@ pub fn Call.file_names(self) -> List<Text> {
   List.filled_by(listed.int_at("items.size"), at => listed.text_at("items.{at}.name"))
 }
 
+pub fn is_refused(reply: Reply, status: Int, code: Str) -> Bool {
+  reply.status() == status and reply.text_at("error") == code
+}
+
 // Whether the reply refuses a file that can't be read, and names this line of it.
 pub fn blames_line(reply: Reply, line: Int) -> Bool {
-  reply.status() == 400
-    and reply.text_at("error") == "bad_file"
-    and reply.text_at("message").starts_with("Line {line}:")
+  is_refused(reply, 400, "bad_file") and reply.text_at("message").starts_with("Line {line}:")
 }
 
 fn Call.author_of(self, document: Str) -> TestClient {
@@ -116,6 +130,19 @@ fn Call.author_of(self, document: Str) -> TestClient {
 }
 
 pub const manifest = "bill,container,packages\nA,C1,10\nA,C2,20\nB,C3,30\n"
+
+// Against `manifest`, this matches C1, lacks C2, has too much in C3, and has C9 too.
+pub const mixed_tally = "container,packages\nC1,10\nC3,31\nC9,5\n"
+
+// This matches C1, and has no other container.
+pub const tally_of_c1 = "container,packages\nC1,10\n"
+
+// Returns a manifest in which each line has its own bill and container, numbered from `first`. It
+// can be sent as a tally too.
+pub fn sheet_of(lines: Int, first: Int = 1) -> Text {
+  "bill,container,packages\n"
+    + List.filled_by(lines, at => "B{first + at},C{first + at},1\n").join("")
+}
 
 // Returns an amendment that merges one bill into another.
 pub fn merge(bill: Str, into: Str) -> Text {

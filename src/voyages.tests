@@ -1,8 +1,9 @@
 import json
 import random
-import server/scenarios { TestClient, move_clock, power_loss, start, wait }
+import server/scenarios { move_clock, power_loss, start, wait }
 import ./scenes {
-  Call, agent, correction, manifest, open_call, post_voyage, staff, terminal, with_server,
+  Call, agent, correction, is_refused, manifest, mixed_tally, open_call, post_voyage, staff,
+  terminal, with_server,
 }
 
 with scenarios
@@ -46,7 +47,6 @@ test "only staff delete a voyage" {
   })
 }
 
-const hatch = "container,packages\nC1,10\nC3,31\nC9,5\n"
 const outcomes: [Str] = ["matched", "short", "over", "unmanifested", "packages_missing"]
 
 // A reconciled voyage with the manifest m, the amendment a and the tally h, sent a second apart.
@@ -57,7 +57,7 @@ fn worked_call() -> Call {
   merged = `{"steps":[{"type":"merge","bills":["A","B"],"into":"C"}]}`
   expect call.upload("amendment/a", merged).status() == 201
   wait(1s)
-  expect call.upload("tally/h", hatch).status() == 201
+  expect call.upload("tally/h", mixed_tally).status() == 201
   _ = call.report()
   call
 }
@@ -100,7 +100,7 @@ test "for a terminal, a voyage changes only with its tallies" {
     expect call.upload("manifest/m", manifest).status() == 201
     expect not call.shown_to(call.gate).contains("changed_at")
 
-    expect call.upload("tally/h", hatch).status() == 201
+    expect call.upload("tally/h", mixed_tally).status() == 201
     wait(1s)
     expect call.withdraw("manifest/m").status() == 204
     expect call.shown_to(call.gate).text_at("changed_at") == time_of(call, 1, "uploaded_at")
@@ -116,7 +116,7 @@ test "a voyage keeps its latest time when the clock is set back" {
     call = worked_call()
     move_clock(-1h)  // The store's time stands still through a step of a minute or less.
     expect call.withdraw("tally/h").status() == 204
-    expect call.upload("tally/h2", hatch).status() == 201
+    expect call.upload("tally/h2", mixed_tally).status() == 201
     expect time_of(call, 2, "withdrawn_at") < time_of(call, 2, "uploaded_at")
     expect call.shown_to(call.agent).text_at("changed_at") == time_of(call, 2, "uploaded_at")
   })
@@ -130,7 +130,7 @@ test "a new voyage is opened with only its names, and then has zero totals and n
     names = `"id":"` + id + `","line":"MAEU","terminal":"T1","vessel":"Emma","number":"701E"`
     expect opened.status() == 201 and opened.body == "\{{names}}"
 
-    call = Call { agent: ann, gate, path: "/voyages/{id}" }
+    call = Call.opened(ann, gate, opened)
     _ = call.report()
     expect call.shown_to(ann).body == "\{{names},\"totals\":{totals([0, 0, 0, 0, 0])}}"
   })
@@ -166,7 +166,7 @@ test "a file that's sent again or refused leaves a voyage as it stood" {
     wait(1s)
     expect call.upload("manifest/m", manifest).status() == 200
     expect call.upload("manifest/n", "bill,container,packages\nD,C1,1\n").status() == 409
-    expect call.upload("tally/copy", hatch).status() == 409
+    expect call.upload("tally/copy", mixed_tally).status() == 409
     expect call.upload("tally/faulty", "faulty").status() == 400
     expect call.withdraw("manifest/m").status() == 409
     expect call.shown_to(call.agent).body == before
@@ -202,7 +202,7 @@ test "each voyage of a page has its own totals" {
     first = worked_call()
     (second, third) = (first.next("702W"), first.next("703E"))
     expect second.upload("manifest/m", manifest).status() == 201
-    expect third.upload("tally/h", hatch).status() == 201
+    expect third.upload("tally/h", mixed_tally).status() == 201
     for call in [second, third] { _ = call.report() }
 
     page = first.agent.get("/voyages?limit=2")
@@ -215,26 +215,21 @@ test "each voyage of a page has its own totals" {
   })
 }
 
-fn post_call(by: TestClient, vessel: Str, number: Str) -> scenarios.Reply {
-  voyage = json.object().put("vessel", vessel).put("number", number).put("terminal", "T1")
-  by.post("/voyages", voyage.finish())
-}
-
-fn is_open_already(reply: scenarios.Reply) -> Bool {
-  reply.status() == 409 and reply.text_at("error") == "voyage_exists"
-}
-
 test "a call can't be opened again with other spacing" {
   with_server(() => {
     (ann, _) = (agent("ann", "MAEU"), terminal("T1"))
-    expect post_call(ann, "Emma Maersk", "701E").status() == 201
+    expect post_voyage(ann, "701E", "T1", vessel: "Emma Maersk").status() == 201
     for gap in ["  ", "\u{a0}", "\t"] {
-      expect is_open_already(post_call(ann, "Emma{gap}Maersk", "701E"))
+      expect is_refused(
+        post_voyage(ann, "701E", "T1", vessel: "Emma{gap}Maersk"),
+        409,
+        "voyage_exists",
+      )
     }
 
-    expect is_open_already(post_call(ann, "EMMAMAERSK", "701 e"))
-    expect post_call(ann, "Emma Maersk 7", "01E").status() == 201
-    next = post_call(ann, "Emma  Maersk", "702E")
+    expect is_refused(post_voyage(ann, "701 e", "T1", vessel: "EMMAMAERSK"), 409, "voyage_exists")
+    expect post_voyage(ann, "01E", "T1", vessel: "Emma Maersk 7").status() == 201
+    next = post_voyage(ann, "702E", "T1", vessel: "Emma  Maersk")
     expect next.status() == 201
     expect ann.get("/voyages/{next.text_at("id")}").text_at("vessel") == "Emma  Maersk"
   })
@@ -274,12 +269,12 @@ test "a call is refused just when one that differs only in spacing and case is o
     var open = Set<(Name, Name)>(), rng = random.new(seed)
     for call in calls + calls {
       (vessel, number) = (typed(call.0, edit rng), typed(call.1, edit rng))
-      reply = post_call(ann, vessel, number)
+      reply = post_voyage(ann, number, "T1", vessel)
       if open.add(call) {
         expect reply.status() == 201
         expect reply.text_at("vessel") == vessel and reply.text_at("number") == number
       } else {
-        expect is_open_already(reply)
+        expect is_refused(reply, 409, "voyage_exists")
       }
     }
   })
