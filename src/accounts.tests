@@ -115,6 +115,9 @@ fn can_do_nothing(client: TestClient, voyage: Str) -> Bool {
     "GET {voyage}/documents",
     "GET {file}",
     "PUT {file}",
+    "PUT {voyage}/documents/amendment/1",
+    "PUT {voyage}/documents/correction/1",
+    "PUT {voyage}/documents/tally/1",
     "DELETE {file}",
     "GET {voyage}/report",
     "GET {voyage}/discrepancies.csv",
