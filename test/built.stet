@@ -3,11 +3,13 @@
 import exec
 import json { Json }
 import settings
+import tasks
 import web
 
 data Login is Json { name: Text, password: Text }
 data Session is Json { token: Text }
 data IssuedKey is Json { key: Text }
+data Opened is Json { id: Text }
 
 const password = "a long password"
 
@@ -50,6 +52,46 @@ pub fn add_agent(staff: web.Client, name: Str, line: Str) -> web.Client {
 pub fn add_gate(staff: web.Client) -> web.Client {
   new_key = json.object().put("label", "gate").put("password", password).finish()
   client(staff.post_json<IssuedKey>("/terminals/T1/keys", new_key).key)
+}
+
+// Opens a voyage at T1, and returns its id, or none if the server is full.
+pub fn post_voyage(agent: web.Client, number: Str) -> Text? {
+  voyage = json.object().put("vessel", "Emma").put("number", number).put("terminal", "T1")
+  post = web.Request { method: "POST", body: :json(voyage.finish()) }
+  :response(reply) = agent.send("/voyages", post) else panic("no reply")
+  if is_accepted(reply.status) { json.decode<Opened>(reply.body).id } else { none }
+}
+
+// Returns the reply's status.
+pub fn put_file(by: web.Client, id: Str, kind: Str, name: Str, text: Str) -> Int {
+  put = web.Request { method: "PUT", body: :bytes("text/plain", text.bytes) }
+  by.send("/voyages/{id}/documents/{kind}/{name}", put).status() else panic("no reply")
+}
+
+// Returns false if the server is full, and panics at any other refusal.
+pub fn is_accepted(status: Int) -> Bool {
+  if status is not 201 | 507 { panic("a request got {status}") }
+  status == 201
+}
+
+// Returns the body of a reply that may be as large as the largest report.
+pub fn download(by: web.Client, path: Url) -> List<u8> { by.request(path, large_get()).body }
+
+fn large_get() -> web.Request { web.Request { max_body: 200 << 20 } }
+
+// Waits for the voyage to be reconciled, and returns its report.
+pub fn await_report(by: web.Client, id: Str) -> List<u8> {
+  path: Url = "/voyages/{id}/report"
+  await_reconciling(() => by.send(path, large_get()).status() != some(409))
+  download(by, path)
+}
+
+pub fn await_reconciling<E>(is_done: fn() -> Bool fails E) {
+  began = Clock.monotonic()
+  while not is_done() {
+    if Clock.monotonic() - began > 1m { panic("a voyage wasn't reconciled") }
+    _ = tasks.sleep(100ms)
+  }
 }
 
 // These are as long as such numbers may be.

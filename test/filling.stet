@@ -1,10 +1,10 @@
 // Fills the built server until it refuses more, and checks that staff can make room after a
 // restart.
 import exec
-import json { Json }
-import tasks
 import web
-import ./built { add_agent, add_gate, log_in, sheet_of, start }
+import ./built {
+  add_agent, add_gate, await_report, is_accepted, log_in, post_voyage, put_file, sheet_of, start,
+}
 
 // One of the files that every voyage gets.
 pub data File { kind: Text, text: Text, name: Text = "1" }
@@ -27,8 +27,6 @@ pub fn usual(kind: Str) -> File {
   }
 }
 
-data Voyage is Json { id: Text }
-
 // `complete` has the voyages that got all of their files, oldest first.
 type Port { agents: List<web.Client>, gate: web.Client, opened: Int = 0, complete: List<Text> = [] }
 
@@ -36,39 +34,14 @@ type Port { agents: List<web.Client>, gate: web.Client, opened: Int = 0, complet
 fn Port.add_voyage(edit self, files: [File]) -> Bool {
   @opened += 1
   agent = @agents[@opened % @agents.size]
-  voyage = json.object().put("vessel", "Emma").put("number", "{@opened}").put("terminal", "T1")
-  :response(reply) = agent.send("/voyages", web.Request {
-    method: "POST",
-    body: :json(voyage.finish()),
-  }) else panic("no reply")
-
-  if not is_accepted(reply.status) { return false }
-
-  id = json.decode<Voyage>(reply.body).id
+  id = post_voyage(agent, "{@opened}") else return false
   for File { kind, name, text } in files {
     by = if kind == "tally" { @gate } else { agent }
-    put = web.Request { method: "PUT", body: :bytes("text/plain", text.bytes) }
-    status = by.send("/voyages/{id}/documents/{kind}/{name}", put).status() else panic("no reply")
-    if not is_accepted(status) { return false }
+    if not is_accepted(put_file(by, id, kind, name, text)) { return false }
   }
 
   @complete.push(id)
   true
-}
-
-fn is_accepted(status: Int) -> Bool {
-  if status is not 201 | 507 { panic("a request got {status}") }
-  status == 201
-}
-
-fn await_report(staff: web.Client, id: Str) {
-  (began, get) = (Clock.monotonic(), web.Request { max_body: 200 << 20 })
-  while staff.send("/voyages/{id}/report", get).status() == some(409) {
-    if Clock.monotonic() - began > 1m { panic("the voyage wasn't reconciled") }
-    _ = tasks.sleep(100ms)
-  }
-
-  _ = staff.request("/voyages/{id}/report", get)
 }
 
 // Ten lines take turns to add voyages, and at least `at_least` of those have to fit.
@@ -91,7 +64,7 @@ pub fn check_full_server(label: Str, mebibytes: Int, files: [File], at_least: In
     _ = exec.stop(server, if is_killed { :kill } else { :term }, 30s)
     server = start(variables)
     staff = log_in("port")
-    for at in [0, port.complete.size - 1] { await_report(staff, port.complete[at]) }
+    for at in [0, port.complete.size - 1] { _ = await_report(staff, port.complete[at]) }
 
     kept = port.complete.split_off(port.complete.size / 2)
     for id in replace(edit port.complete, kept) {

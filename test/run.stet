@@ -2,14 +2,13 @@
 // memory.
 import exec
 import json { Json }
-import tasks
 import web
 import ./built {
-  add_agent, add_gate, amendment_of, bill, container, fix_header, log_in, merge_step, sheet_of,
-  start,
+  add_agent, add_gate, amendment_of, await_reconciling, await_report, bill, container, download,
+  fix_header, log_in, merge_step, post_voyage, put_file, sheet_of, start,
 }
 
-data Voyage is Json { id: Text, totals: Totals?, changed_at: Moment? }
+data Voyage is Json { totals: Totals?, changed_at: Moment? }
 data Page is Json { items: List<Voyage> }
 data Totals { matched: Int = 0, short: Int = 0, over: Int = 0, unmanifested: Int = 0 }
 data Change { action: Text }
@@ -18,39 +17,31 @@ data Report is Json { totals: Totals, corrections: List<Change> }
 const most = 100_000  // A voyage's limit for each kind of document.
 
 fn open_voyage(agent: web.Client, number: Str) -> Text {
-  voyage = json.object().put("vessel", "Emma").put("number", number).put("terminal", "T1")
-  agent.post_json<Voyage>("/voyages", voyage.finish()).id
+  post_voyage(agent, number) else panic("the server is full")
 }
 
 fn upload(by: web.Client, id: Str, kind: Str, name: Str, text: Str, expected: Int = 201) {
   began = Clock.monotonic()
-  put = web.Request { method: "PUT", body: :bytes("text/plain", text.bytes) }
-  status = by.send("/voyages/{id}/documents/{kind}/{name}", put).status() else panic("no reply")
+  status = put_file(by, id, kind, name, text)
   Console.print("{kind} of {text.size} bytes: {status} in {Clock.monotonic() - began}")
   if status != expected { panic("an upload got the wrong status") }
 }
 
 fn await_totals(agent: web.Client, id: Str, expected: Totals, corrections: Int = 0) {
   began = Clock.monotonic()
-  get = web.Request { max_body: 200 << 20 }
-  while agent.send("/voyages/{id}/report", get).status() == some(409) {
-    if Clock.monotonic() - began > 1m { panic("the voyage wasn't reconciled") }
-    _ = tasks.sleep(100ms)
-  }
-
-  report = agent.request("/voyages/{id}/report", get).body
+  report = await_report(agent, id)
   decoded = json.decode<Report>(report)
   if decoded.totals != expected { panic("the totals are wrong") }
-  if json.decode<Voyage>(agent.request("/voyages/{id}", get).body).totals != expected {
+  if json.decode<Voyage>(download(agent, "/voyages/{id}")).totals != expected {
     panic("the voyage's totals aren't its report's")
   }
 
-  sheet = agent.request("/voyages/{id}/discrepancies.csv", get).body
+  sheet = download(agent, "/voyages/{id}/discrepancies.csv")
   if sheet.count(byte => byte == '\n') != 1 + expected.short + expected.unmanifested {
     panic("the sheet has the wrong number of lines")
   }
 
-  record = agent.request("/voyages/{id}/corrections.csv", get).body
+  record = download(agent, "/voyages/{id}/corrections.csv")
   if decoded.corrections.size != corrections
       or record.count(byte => byte == '\n') != 1 + corrections {
     panic("the record has the wrong number of rows")
@@ -170,12 +161,7 @@ fn check_full_page(agent: web.Client, gate: web.Client) {
     upload(gate, id, "tally", "1", tally)
   }
 
-  uploaded = Clock.monotonic()
-  while timed_page(agent).any(voyage => voyage.totals is none) {
-    if Clock.monotonic() - uploaded > 1m { panic("the voyages weren't reconciled") }
-    _ = tasks.sleep(100ms)
-  }
-
+  await_reconciling(() => timed_page(agent).all(voyage => voyage.totals is not none))
   expected = Totals { matched: 4_999, short: 1 }
   if timed_page(agent).count(each => each.totals == expected and each.changed_at is not none)
       != 200 {
@@ -185,7 +171,7 @@ fn check_full_page(agent: web.Client, gate: web.Client) {
 
 fn timed_page(agent: web.Client) -> List<Voyage> {
   began = Clock.monotonic()
-  page = json.decode<Page>(agent.request("/voyages?limit=200", web.Request {}).body)
+  page = json.decode<Page>(download(agent, "/voyages?limit=200"))
   took = Clock.monotonic() - began
   Console.print("page of {page.items.size} voyages in {took}")
   if took > 1s { panic("the page was too slow") }
