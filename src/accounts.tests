@@ -86,6 +86,13 @@ test "a staff account can be replaced, and what it made keeps working" {
   })
 }
 
+test "ADMIN_REMOVE ignores case, and spaces at either end" {
+  with_server(() => {
+    start_with(added: "port2", removed: " PORT ")
+    expect ["port", "port2"].map(login_status) == [401, 200]
+  })
+}
+
 // Ann is an agent, and Port is staff from the first start on.
 type Person = port | quay | pier | ann
 data Start { added: Person?, removed: Person?, in_capitals: Bool, after_power_loss: Bool }

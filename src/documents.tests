@@ -25,6 +25,30 @@ test "each upload is kept as it was sent, and they're listed in order" {
   })
 }
 
+test "files and sheets are downloaded as attachments, each with its type and name" {
+  with_server(() => {
+    (call, sheet) = (open_call(), "text/csv; charset=utf-8")
+    expect call.upload("manifest/m", manifest).status() == 201
+    expect call.upload("amendment/a", merge("A", "M")).status() == 201
+    expect call.upload("correction/k", correction(["strike,C1,,,,x"])).status() == 201
+    expect call.upload("tally/h.txt", mixed_tally).status() == 201
+    _ = call.report()
+    for (path, media_type, name) in [
+      ("discrepancies.csv", sheet, "discrepancies.csv"),
+      ("corrections.csv", sheet, "corrections.csv"),
+      ("documents/manifest/m", sheet, "m"),
+      ("documents/amendment/a", "application/json", "a"),
+      ("documents/correction/k", sheet, "k"),
+      ("documents/tally/h.txt", sheet, "h.txt"),
+    ] {
+      reply = call.agent.get("{call.path}/{path}")
+      expect reply.header("content-type") == media_type
+      expect reply.header("content-disposition")
+        == "attachment; filename=\"{name}\"; filename*=UTF-8''{name}"
+    }
+  })
+}
+
 test "a file that's sent again counts once, and can't be overwritten" {
   with_server(() => {
     call = open_call()
@@ -275,6 +299,25 @@ test "a piece of a file isn't taken for all of it" {
     expect call.upload("tally/h", mixed_tally).status() == 201
     expect call.report().json_at("totals")
       == `{"matched":1,"short":1,"over":1,"unmanifested":1,"packages_missing":0}`
+  })
+}
+
+test "a file with two ranges is refused as a piece too" {
+  with_server(() => {
+    call = open_call()
+    range: (Text, Text) = ("content-range", "bytes 0-35/36")
+    ranged = scenarios.TestClient { ..call.gate, headers: call.gate.headers + [range, range] }
+    reply = ranged.put("{call.path}/documents/tally/h", mixed_tally, :text)
+    expect is_refused(reply, 400, "partial_file") and call.file_names().is_empty()
+  })
+}
+
+test "a whole file that isn't UTF-8 is refused before its sender is checked" {
+  with_server(() => {
+    call = open_call()
+    for client in [call.gate, call.agent, agent("bo", "MSCU")] {
+      expect client.call_with_bytes("PUT", "{call.path}/documents/tally/h", [0xff]).status() == 400
+    }
   })
 }
 

@@ -1,7 +1,7 @@
 // Takes a voyage to each of its limits. The numbers are NOTES.md's, and not the code's constants.
 import tasks
 import server/scenarios
-import ./scenes { correction, manifest, merge, open_call, with_server }
+import ./scenes { correction, is_refused, manifest, merge, mixed_tally, open_call, with_server }
 
 with scenarios
 
@@ -48,6 +48,16 @@ test "a voyage has room for 100,000 entries of a kind, and a withdrawal frees it
     expect call.upload("tally/three", tally_of(3)).text_at("error") == "voyage_full"
     expect call.upload("tally/corrected", tally_of(2)).status() == 201
     expect call.report().int_at("bills.0.containers.0.times_tallied") == 100_000
+  })
+}
+
+test "a copy of a tally is refused as a copy, even if the voyage is full" {
+  set_time_limit(5m)
+  with_server(() => {
+    (call, largest) = (open_call(), "container,packages\n{"C1,1\n".repeat(100_000)}")
+    expect call.upload("tally/a", largest).status() == 201
+    expect is_refused(call.upload("tally/b", largest), 409, "duplicate_file")
+    expect is_refused(call.upload("tally/h", mixed_tally), 409, "voyage_full")
   })
 }
 

@@ -4,8 +4,8 @@ import server/attachments
 import server/scenarios { start }
 import ./main
 import ./scenes {
-  Call, agent, correction, is_refused, merge, open_call, sheet_of, staff, terminal, with_quotas,
-  with_server,
+  Call, agent, correction, is_refused, manifest, merge, open_call, sheet_of, staff, terminal,
+  with_quotas, with_server,
 }
 
 with scenarios
@@ -71,6 +71,24 @@ test "a line's entries are limited over all of its voyages" {
     expect [first.report().body, second.report().body] == reports
     expect first.upload("manifest/three", sheet_of(3)).status() == 200
     expect first.withdraw("manifest/one").status() == 204
+  })
+}
+
+test "a line's limit comes after an upload's other refusals" {
+  with_server(() => {
+    restart_with_limit(3)
+    call = open_call()
+    expect call.upload("manifest/m", manifest).status() == 201
+
+    (m, header) = ("{call.path}/documents/manifest/m", "bill,container,packages")
+    faulty = "{header}\nA,C4,x\n"
+    expect agent("bo", "MSCU").put(m, faulty, :text).status() == 404
+    expect is_refused(call.gate.put(m, faulty, :text), 403, "not_allowed")
+    expect is_refused(call.upload("manifest/m", faulty), 400, "bad_file")
+    expect is_refused(call.upload("manifest/m", "{header}\nA,C4,1\n"), 409, "name_taken")
+    expect is_refused(call.upload("manifest/n", "{header}\nA,C4,1\n"), 409, "bill_exists")
+    expect is_refused(call.upload("manifest/n", "{header}\nD,C4,1\n"), 403, "over_quota")
+    expect call.file_names() == ["m"]
   })
 }
 

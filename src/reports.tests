@@ -81,6 +81,39 @@ test "the sheet lists each discrepancy, and nothing that matched" {
   })
 }
 
+test "both sheets have a byte order mark and CRLF, and quote only the rows that need it" {
+  with_server(() => {
+    call = open_call()
+    fixes = ["action,container,packages,reason", `recount,C2,0,"wet, torn"`, "strike,C1,,=1+1"]
+    _ = call.upload("manifest/m", "bill,container,packages\n007,C1,10\nB,C2,20\n")
+    _ = call.upload("correction/k", fixes.join("\n"))
+    _ = call.upload("tally/h", "container,packages\nC9,0\n")
+    _ = call.report()
+    expect call.agent.get("{call.path}/discrepancies.csv").body == for_excel([
+      "container,outcome,final_bill,original_bill,packages_declared,packages_tallied,times_tallied",
+      "C9,unmanifested,,,,0,1",
+      "C2,short,B,B,0,0,0",
+    ])
+    expect call.agent.get("{call.path}/corrections.csv").body == for_excel([
+      "file,action,container,new_container,bill,original_bill,packages_before,packages_after,reason",
+      `k,recount,C2,,B,B,20,0,"wet, torn"`,
+      `"k","strike","C1","","'007","'007","10","","'=1+1"`,
+    ])
+  })
+}
+
+fn for_excel(lines: [Str]) -> Text { "\u{feff}{lines.join("\r\n")}\r\n" }
+
+test "the sheet leaves a count as a number, however long it is" {
+  with_server(() => {
+    call = open_call()
+    _ = call.upload("tally/h", "container,packages\n{"C1,999999999\n".repeat(1_000)}")
+    _ = call.report()
+    expect call.agent.get("{call.path}/discrepancies.csv").body.lines()[1]
+      == "C1,unmanifested,,,,999999999000,1000"
+  })
+}
+
 test "the sheet marks a bill that a spreadsheet would make into a date" {
   with_server(() => {
     call = open_call()

@@ -1,7 +1,7 @@
 // A scene has no memory limit, so these give the voyages a little room. The scripts in test/ show
 // that the real limit is safe.
 import tasks
-import server/scenarios { power_loss, set_disk_fault, start, wait }
+import server/scenarios { checkpoint, power_loss, set_disk_fault, start, wait }
 import ./scenes {
   Call, correction, is_refused, merge, open_call, post_voyage, sheet_of, staff, with_room,
 }
@@ -50,6 +50,27 @@ test "a full server refuses all that would add to it, until staff delete a voyag
     expect staff().delete(call.path).status() == 204
     for (path, text) in files { expect next.upload(path, text).status() == 201 }
     expect post_voyage(call.agent, "703E", "T1").status() == 201
+  })
+}
+
+test "256 MiB holds 67 manifests of 5,000 lines, and a full server's refusal comes before a line's" {
+  set_time_limit(5m)
+  with_room(Room(256 << 20).bytes, () => {
+    sheet = sheet_of(5_000)
+    var call = open_call()
+    for count in 0..67 {
+      expect call.upload("manifest/m", sheet).status() == 201
+      call = call.next("{count}W")
+    }
+
+    expect is_refused(call.upload("manifest/m", sheet), 507, "memory")
+    fill_up(call)
+
+    since = checkpoint()
+    start(["LINE_ENTRIES=1"])
+    expect since.was_logged("room: the voyages count as 160 MiB, and may come to 160 MiB")
+    expect is_refused(call.upload("manifest/m", sheet), 507, "memory")
+    expect is_refused(post_voyage(call.agent, "701E", "T1"), 409, "voyage_exists")
   })
 }
 

@@ -197,6 +197,14 @@ test "a voyage has no totals while it's being reconciled, and keeps the new ones
   })
 }
 
+test "a page of voyages or of agents has 1 to 200" {
+  with_server(() => {
+    (port, list) = (staff(), each("voyages", "agents"))
+    expect [0, 1, 200, 201].map(limit => port.get("/{list}?limit={limit}").status())
+      == [400, 200, 200, 400]
+  })
+}
+
 test "each voyage of a page has its own totals" {
   with_server(() => {
     first = worked_call()
