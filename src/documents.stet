@@ -144,10 +144,11 @@ fn upload(
         uploaded_at: tx.now,
       }
 
+      state.measure_voyages()
       is_over_quota = kind is not :tally and not has_room(state, id, new.entries)
       held = state.footprint()
       add_document(edit state, id, name, new, contents)
-      state.request_report(edit tx, id)
+      state.note_change(edit tx, id)
 
       // A tally takes less if its containers are manifested, which a refusal mustn't reveal.
       room.check(if kind is :tally { held + footprint.alone(contents) } else { state.footprint() })
@@ -228,7 +229,7 @@ fn withdraw(
       state.contents.remove((id, document.arrival))
       state.documents.put((id, kind.name, name), document)
       if kind is not :tally { check_bills(state, id) }
-      state.request_report(edit tx, id)
+      state.note_change(edit tx, id)
     }
 
     http.empty(204)

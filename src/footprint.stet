@@ -23,7 +23,7 @@ const min_entry_bytes = 500
 
 pub type Footprint {
   bytes: Int,
-  paperwork_entries: Int = 0,
+  pub readonly paperwork_entries: Int = 0,  // LINE_ENTRIES limits these.
 
   // Each container that the report may have, and whether it may be on a bill. That's whatever the
   // corrections and amendments do, since they may be withdrawn.

@@ -18,6 +18,7 @@ pub fn Room.new(memory_limit: Int?) -> Room {
 pub fn measure() {
   used = database.change(rules.no_caller(), (state, tx) => {
     tx.allow_when_full()
+    state.measure_voyages()
     state.footprint()
   }) catch failure {
     // On a full disk the store takes no change, but can still be read.

@@ -122,3 +122,21 @@ test "measuring the voyages doesn't keep the server from starting on a full disk
     expect is_refused(call.upload("manifest/2", sheet_of(1_000, first: 5_000)), 507, "memory")
   })
 }
+
+test "a line's entries are all counted, even if the server started on a full disk" {
+  with_room(little, () => {
+    call = open_call()
+    next = call.next("702W")
+    expect call.upload("manifest/1", sheet_of(3)).status() == 201
+    expect next.upload("manifest/1", sheet_of(1)).status() == 201
+    set_disk_fault(:full)
+    start(["LINE_ENTRIES=5"])
+
+    // The withdrawal measures one voyage, and leaves the other for the next upload.
+    set_disk_fault(:ok)
+    wait(1m)
+    expect next.withdraw("manifest/1").status() == 204
+    expect is_refused(next.upload("manifest/2", sheet_of(3)), 403, "over_quota")
+    expect next.upload("manifest/2", sheet_of(2)).status() == 201
+  })
+}

@@ -71,21 +71,14 @@ pub data Document {
   withdrawn_at: Moment? = none,
 }
 
-// These have only the documents that aren't withdrawn.
-pub data DocumentIndexes {
-  tally_bytes: store.Index<(Text, Text)>,  // by voyage and hash
-  paperwork: store.Index<Text>,            // by voyage, with a total of entries
-}
+// The tallies that aren't withdrawn, by voyage and hash.
+pub data DocumentIndexes { tally_bytes: store.Index<(Text, Text)> }
 
 pub DocumentIndexes is store.Indexes<(Text, Text, Text), Document> {
   fn add_keys(edit self, key: (Text, Text, Text), document: Document) {
-    if document.withdrawn_at is not none { return }
-
-    if document.kind is :tally {
+    if document.kind is :tally and document.withdrawn_at is none {
       // This isn't unique, since copies that are already stored still count.
       @tally_bytes.add((key.0, document.file.sha256))
-    } else {
-      @paperwork.add_amount(key.0, document.entries)
     }
   }
 }
@@ -110,10 +103,19 @@ pub Report is StandIn {
 
 data SavedReport { reconciled_at: Moment, findings: Frozen<Findings> }
 
-pub data FootprintIndexes { total: store.Index<Int> }  // Every row has the key 0.
+// What a voyage uses of its line's LINE_ENTRIES, and of the server's memory.
+pub data Usage { line: Text, entries: Int, bytes: Size }
 
-pub FootprintIndexes is store.Indexes<Text, Size> {
-  fn add_keys(edit self, _id: Text, bytes: Size) { @total.add_amount(0, bytes) }
+pub data UsageIndexes {
+  entries: store.Index<Text>,  // by line
+  bytes: store.Index<Int>,     // Every row has the key 0.
+}
+
+pub UsageIndexes is store.Indexes<Text, Usage> {
+  fn add_keys(edit self, _id: Text, usage: Usage) {
+    if usage.entries > 0 { @entries.add_amount(usage.line, usage.entries) }
+    @bytes.add_amount(0, usage.bytes)
+  }
 }
 
 pub type State {
@@ -132,11 +134,9 @@ pub type State {
   pub readonly pending: store.Table<Text, Pending> = store.Table(),
   pub readonly reports: store.Table<Text, Report> = store.Table(),
 
-  // A cache for `entries_of`, by line, since counting 100,000 voyages holds up other writers.
-  line_entries: store.Table<Text, Int, store.Unsaved> = store.Table(),
-
-  // A cache for `footprint`, by voyage.
-  footprints: store.Table<Text, Size, store.Unsaved, FootprintIndexes> = store.Table(),
+  // A cache by voyage, since measuring 100,000 voyages holds up other writers. It's empty after a
+  // start. `measure_voyages` fills it, and `note_change` keeps each row up to date.
+  usage: store.Table<Text, Usage, store.Unsaved, UsageIndexes> = store.Table(),
 }
 
 pub State is store.Tables
@@ -153,8 +153,7 @@ pub fn State.remove_voyage(edit self, id: Str) {
     contents: _,
     pending: _,
     reports: _,
-    line_entries: _,
-    footprints: _,
+    usage: _,
   } = self
 
   @voyages.remove(id)
@@ -162,7 +161,7 @@ pub fn State.remove_voyage(edit self, id: Str) {
   _ = @contents.remove_range(:under(id))
   @pending.remove(id)
   @reports.remove(id)
-  @footprints.remove(id)
+  @usage.remove(id)
 }
 
 // Whether one of the voyage's documents has this arrival, even one that's withdrawn.
@@ -194,56 +193,44 @@ pub fn State.last_change(self, id: Str, kind: Kind) -> Moment? {
   times.max()
 }
 
-// The entries in the paperwork that counts, over all of the line's voyages.
-// A change sees the total that it began with, so ask before editing the documents.
-pub fn State.entries_of(self, line: Str) -> Int {
-  @line_entries.get(line)
-    else @voyages.all_with_key(it => it.line, line).keys().sum(id => @paperwork_in(id))
-}
-
-fn State.paperwork_in(self, id: Str) -> Int { @documents.sum_by(it => it.paperwork, id) }
-
-// This runs at the end of every change, so no route has to keep the totals itself.
-fn State.update_line_entries(edit self, before: State) {
-  var changed = Set<Text>()
-  _ = @documents.all_changes(before.documents, ((id, _, _), _, _) => {
-    _ = changed.add(id)
-    true
-  })
-
-  for id in changed {
-    growth = @paperwork_in(id) - before.paperwork_in(id)
-    if growth == 0 { continue }
-
-    // A document without a voyage is no line's, and the rules judge it next.
-    voyage = @voyages.get(id) else before.voyages.get(id) else continue
-    total = @line_entries.get(voyage.line) else before.entries_of(voyage.line)
-    @line_entries.put(voyage.line, total + growth)
-  }
-}
-
-// Call this in each change that opens a voyage, or adds or withdraws one of its documents.
-pub fn State.request_report(edit self, edit tx: Tx, id: Str) {
+// Call this in each change that opens a voyage, or adds or withdraws one of its documents. It
+// replaces the voyage's report with a request for a new one, and measures the voyage again.
+pub fn State.note_change(edit self, edit tx: Tx, id: Str) {
   voyage = @voyages.get(id) else panic("the caller has found the voyage")
   @reports.remove(id)
   @pending.put(id, Pending { line: voyage.line, revision: tx.new_id() })
-  @footprints.put(id, @footprint_of(id))
+  @usage.put(id, @usage_of(id, voyage.line))
 }
 
-// The memory that all the voyages take once they're reconciled, in bytes. The first call after a
-// start has to measure them all.
-pub fn State.footprint(edit self) -> Int {
-  if @footprints.size() != @voyages.size() {
-    for id in @voyages.all().keys() { @footprints.put(id, @footprint_of(id)) }
+// Call this before asking for a total below. It only has work to do once after each start.
+pub fn State.measure_voyages(edit self) {
+  if @is_measured() { return }
+  for row in @voyages.all() {
+    id = row.key()
+    @usage.put(id, @usage_of(id, line: row.read(voyage => voyage.line)))
   }
-
-  @footprints.sum_by(it => it.total, 0)
 }
 
-fn State.footprint_of(self, id: Str) -> Size {
+fn State.is_measured(self) -> Bool { @usage.size() == @voyages.size() }
+
+fn State.usage_of(self, id: Str, take line: Text) -> Usage {
   var measured = Footprint(files: @documents.count_under(id))
   for row in @contents.all().under(id) { row.read(contents => measured.add(contents)) }
-  measured.total()
+  Usage { line, entries: measured.paperwork_entries, bytes: measured.total() }
+}
+
+// The entries in the paperwork that counts, over all of the line's voyages.
+pub fn State.entries_of(self, line: Str) -> Int {
+  require @is_measured()
+
+  @usage.sum_by(it => it.entries, line)
+}
+
+// The memory that all the voyages take once they're reconciled, in bytes.
+pub fn State.footprint(self) -> Int {
+  require @is_measured()
+
+  @usage.sum_by(it => it.bytes, 0)
 }
 
 // A voyage's findings, with the state that they were worked out from.
@@ -408,23 +395,9 @@ pub State is saved_state.Stored {
   keeps_members = true
   keeps_files = true
 
-  fn add_to_change(before: State, edit after: State, edit _tx: Tx) {
-    after.update_line_entries(before)
-  }
-
   fn rules(before: State, after: State, edit tx: Tx) {
     // A new table won't compile until it's listed here.
-    State {
-      agents,
-      terminals,
-      voyages,
-      documents,
-      contents,
-      pending,
-      reports,
-      line_entries: _,
-      footprints: _,
-    } = after
+    State { agents, terminals, voyages, documents, contents, pending, reports, usage: _ } = after
 
     by_staff = tx.role >= staff_role
     kept_agents = tx.keeps_rule(

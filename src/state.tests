@@ -66,7 +66,7 @@ test "a call isn't opened again, but copies that are stored keep working" {
   before.voyages.insert("w", spaced)
   var after = copy before
   after.documents.insert(("w", "manifest", "1"), document_with("first"))
-  after.request_report(edit tx, "w")
+  after.note_change(edit tx, "w")
   after.remove_voyage("v")
   saved_state.run_rules(before, after, edit tx)
   expect tx.broken_rule is none
@@ -128,7 +128,7 @@ test "what a document says may be withdrawn, but not edited" {
   allowed = is_allowed(0, (state, tx) => {
     state.contents.remove(("v", "1"))
     if is_edited { state.contents.put(("v", "1"), :tally([])) }
-    state.request_report(edit tx, "v")
+    state.note_change(edit tx, "v")
   })
 
   expect allowed == not is_edited
@@ -138,7 +138,7 @@ test "a change to a voyage's documents has to request a new report" {
   is_requested = each(false, true)
   allowed = is_allowed(0, (state, tx) => {
     state.contents.put(("v", "2"), :tally([]))
-    if is_requested { state.request_report(edit tx, "v") }
+    if is_requested { state.note_change(edit tx, "v") }
   })
 
   expect allowed == is_requested
@@ -147,7 +147,7 @@ test "a change to a voyage's documents has to request a new report" {
 test "a report of an earlier revision is dropped" {
   var state = sample(), tx = saved_state.fake_tx("ann", Moment.epoch(), 0)
   earlier = Reconciled(Frozen.of(copy state), "v")
-  state.request_report(edit tx, "v")
+  state.note_change(edit tx, "v")
   state.save_report(earlier, tx.now)
   expect state.pending.has("v") and not state.reports.has("v")
   state.save_report(Reconciled(Frozen.of(copy state), "v"), tx.now)

@@ -106,7 +106,8 @@ fn open_voyage(caller: SignedIn<Text>, request: Request, new: NewVoyage) -> Resp
     }
 
     state.voyages.insert(id, voyage)
-    state.request_report(edit tx, id)
+    state.note_change(edit tx, id)
+    state.measure_voyages()
     room.check(state.footprint())
     Created(view_of(id, voyage)).respond()
   })
