@@ -1,24 +1,22 @@
 // Uploading, withdrawing and reading a voyage's manifests, amendments, corrections and tallies.
 import error
 import json { Json }
-import settings
 import streams
 import server/attachments
 import server/http { Later, Request, Response, SignedIn, TextBody }
+import server/saved_state { Tx }
 import server/verbs { Verbs }
 import ./access { Party }
 import ./bills { Refusal }
 import ./footprint
 import ./formats { Contents, Kind }
+import ./line_limit
 import ./room
 import ./state { database, Document, FileName, State }
 
 const max_file_bytes = 16 << 20
 const max_amendment_bytes = 4 << 20  // JSON takes far more memory to read than its own size.
 const max_documents_per_kind = 2_000
-
-// The most entries that one line's paperwork may have, since they all stay in memory.
-pub data LineLimit { entries: Int }
 
 pub fn add_routes(edit router: http.Router<Text>) {
   router.with(access.sessions_and_keys, group => {
@@ -98,6 +96,7 @@ fn upload_correction(
 }
 
 // The client chooses the name, so it can safely send a file again when it got no reply.
+// This and `save` make their refusals from top to bottom, in the order that NOTES.md gives.
 fn upload(
   caller: SignedIn<Text>,
   request: Request,
@@ -107,19 +106,14 @@ fn upload(
   body: Later<TextBody>,
 ) -> Response {
   party = access.party_now(caller)
-
-  // This comes before the body is read, since a piece may end inside a character.
-  if has_content_range(request) {
-    access.check_may_write(database.state(), party, id, kind)
-    fail error.bad_request("Send the whole file, without Content-Range.", code: "partial_file")
-  }
-
-  text = body.read().text
+  whole_file = read_whole_file(request, body)
   access.check_may_write(database.state(), party, id, kind)
+  text = whole_file
+    else fail error.bad_request("Send the whole file, without Content-Range.", code: "partial_file")
   contents = request.compute(() => formats.parse(kind, name, text))
 
   var sent: Size = 0
-  (status, document) = attachments.create(
+  saving = attachments.create(
     caller,
     party.quota_owner(),
     database.upload_folder(),
@@ -127,78 +121,102 @@ fn upload(
     () => streams.next_from(text.bytes, edit sent),
     database,
     (state, tx, file) => {
+      // The voyage or the caller's account may have gone while the file was written.
       access.check_may_write(state, access.party_of(state, tx.members, caller), id, kind)
-      if state.documents.get((id, kind.name, name)) is some(earlier) {
-        if earlier.file.sha256 != file.sha256 or earlier.withdrawn_at is not none {
-          fail error.conflict("Another file has that name.", code: "name_taken")
-        }
-
-        return (u16(200), earlier)
-      }
-
-      new = Document {
-        kind,
-        arrival: tx.new_id(),
-        file,
-        entries: contents.entries(),
-        uploaded_at: tx.now,
-      }
-
-      state.measure_voyages()
-      is_over_quota = kind is not :tally and not has_room(state, id, new.entries)
-      held = state.footprint()
-      add_document(edit state, id, name, new, contents)
-      state.note_change(edit tx, id)
-
-      // A tally takes less if its containers are manifested, which a refusal mustn't reveal.
-      room.check(if kind is :tally { held + footprint.alone(contents) } else { state.footprint() })
-      if not is_over_quota { return (u16(201), new) }
-
-      // This saves nothing, and lets any other refusal come first, even one of the store's.
-      tx.dry_run()
-      (u16(403), new)
+      save(edit state, edit tx, id, name, file, contents)
     },
   )
 
-  if status == 403 {
-    fail error.forbidden(
-      "Your line has no room for more entries. Withdraw files, or ask staff to delete old voyages.",
-      code: "over_quota",
-    )
+  match saving {
+    :added(document) => http.json_of(201, view_of(name, document))
+    :already_stored(document) => http.json_of(200, view_of(name, document))
+    :over_line_limit => fail line_limit.refusal()
+  }
+}
+
+// Returns none for a piece of a file. That's left unread, since it may end inside a character.
+fn read_whole_file(request: Request, body: Later<TextBody>) -> Str? {
+  // Reading the header fails if it was sent twice.
+  is_piece = (request.header_bytes("content-range") is not none) catch _ { true }
+  if is_piece { none } else { body.read().text }
+}
+
+type Saving = added(Document) | already_stored(Document) | over_line_limit
+
+fn save(
+  edit state: State,
+  edit tx: Tx,
+  id: Str,
+  name: Str,
+  file: attachments.File,
+  contents: Contents,
+) -> Saving {
+  kind = contents.kind()
+  if state.documents.get((id, kind.name, name)) is some(earlier) {
+    check_same_file(earlier, file)
+    return :already_stored(earlier)
   }
 
-  http.json_of(status, view_of(name, document))
+  if kind is :tally { check_not_a_copy(state, id, file) }
+
+  state.measure_voyages()
+  bytes_before = state.footprint()
+  document = add_document(edit state, edit tx, id, name, file, contents)
+  check_voyage_size(state, id, kind)
+  if kind is not :tally { check_bills(state, id) }
+  state.note_change(edit tx, id)
+
+  // A tally takes less if its containers are manifested, which a refusal mustn't reveal.
+  room.check_memory(
+    if kind is :tally { bytes_before + footprint.alone(contents) } else { state.footprint() }
+  )
+
+  // The store tests its quota of files after this returns, and that refusal has to come first. A
+  // failure here would skip the test, but a dry run makes it and saves nothing.
+  if kind is not :tally and line_limit.is_exceeded(state, id) {
+    tx.dry_run()
+    return :over_line_limit
+  }
+
+  :added(document)
 }
 
-fn has_content_range(request: Request) -> Bool {
-  // Reading it fails if it was sent twice.
-  (request.header_bytes("content-range") is not none) catch _ { true }
+fn check_same_file(earlier: Document, file: attachments.File) {
+  if earlier.file.sha256 != file.sha256 or earlier.withdrawn_at is not none {
+    fail error.conflict("Another file has that name.", code: "name_taken")
+  }
 }
 
-fn add_document(edit state: State, id: Str, name: Str, document: Document, contents: Contents) {
-  require contents.kind() == document.kind
-
-  kind = document.kind
-  if kind is :tally { check_not_a_copy(state, id, document.file) }
+fn add_document(
+  edit state: State,
+  edit tx: Tx,
+  id: Str,
+  name: Str,
+  file: attachments.File,
+  contents: Contents,
+) -> Document {
+  document = Document {
+    kind: contents.kind(),
+    arrival: tx.new_id(),
+    file,
+    entries: contents.entries(),
+    uploaded_at: tx.now,
+  }
 
   // A proof can't know that an id is never given twice, so it relies on this test.
   if state.has_arrival(id, document.arrival) { panic("each upload gets a new id") }
-  state.documents.insert((id, kind.name, name), document)
+  state.documents.insert((id, document.kind.name, name), document)
   state.contents.insert((id, document.arrival), contents)
+  document
+}
 
-  // Each kind has its own quota, so that the line and the terminal can't use up each other's.
+// Each kind has its own quota, so that the line and the terminal can't use up each other's.
+fn check_voyage_size(state: State, id: Str, kind: Kind) {
   of_kind = state.documents.all().under((id, kind.name)).values()
   entries = of_kind.filter(each => each.withdrawn_at is none).sum(each => each.entries)
   if of_kind.size > max_documents_per_kind or entries > formats.max_entries {
     fail error.conflict("The voyage has no room for this {kind}.", code: "voyage_full")
   }
-
-  if kind is not :tally { check_bills(state, id) }
-}
-
-fn has_room(state: State, id: Str, entries: Int) -> Bool {
-  voyage = state.voyages.get(id) else panic("the caller has found the voyage")
-  state.entries_of(voyage.line) + entries <= settings.Given<LineLimit>.get().entries
 }
 
 // A copy would make all of its containers over. Copied paperwork either doesn't fit the bills, or

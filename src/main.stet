@@ -14,7 +14,8 @@ import server/http
 import server/members
 import server/saved_state
 import ./accounts
-import ./documents { LineLimit }
+import ./documents
+import ./line_limit
 import ./privacy
 import ./reconciling
 import ./reports
@@ -48,15 +49,6 @@ fn error_response(request: http.Request, failure: error.Error) -> http.Response 
   )
 }
 
-fn read_line_limit() -> LineLimit {
-  // `settings` takes an empty value for a missing one, and the default may not fit this machine.
-  if Env.get("LINE_ENTRIES") is some(value) and value.is_empty() {
-    fail settings.invalid("LINE_ENTRIES", "has to be a positive whole number")
-  }
-
-  LineLimit { entries: settings.int("LINE_ENTRIES", min: 1) else 1_000_000 }
-}
-
 pub fn main() {
   serve(attachments.Options {}, Room(runtime.read(:memory_limit)))
 }
@@ -66,12 +58,12 @@ pub fn serve(quotas: attachments.Options, room_for_voyages: Room) {
   system.private_file_modes()  // so that this machine's other users can't read what it saves
   host = settings.host("HOST") else "127.0.0.1"
   port = settings.port("PORT") else 8080
-  line_limit = read_line_limit()
+  entries_per_line = line_limit.from_settings()
   http_config = http.Config { max_body: 65_536, logged_params: ["id"], staff_role }
 
   // Check the settings first, since opening the data may upgrade it, and that can't be undone.
   http_config.validate(host)
-  with settings.Given = settings.give(line_limit),
+  with settings.Given = settings.give(entries_per_line),
       settings.Given = settings.give(room_for_voyages),
       saved_state.Store = database.open(saved_state.Options { files: quotas }) {
     accounts.update_staff()

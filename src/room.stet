@@ -32,7 +32,7 @@ pub fn measure() {
 }
 
 // Fails unless the voyages may take this much in all.
-pub fn check(bytes: Int) {
+pub fn check_memory(bytes: Int) {
   if bytes > settings.Given<Room>.get().bytes {
     fail error.with_client_message(
       error.new(507, "the voyages have no more room in memory", code: "memory"),

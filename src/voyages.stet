@@ -108,7 +108,7 @@ fn open_voyage(caller: SignedIn<Text>, request: Request, new: NewVoyage) -> Resp
     state.voyages.insert(id, voyage)
     state.note_change(edit tx, id)
     state.measure_voyages()
-    room.check(state.footprint())
+    room.check_memory(state.footprint())
     Created(view_of(id, voyage)).respond()
   })
 }
