@@ -246,8 +246,8 @@ src/state_model.stet):
 - A tally is never added while another with the same SHA-256 hash counts for its voyage.
 - No voyage has amendments that loop.
 - A voyage that has no report is on the list of those to be reconciled, under its own line.
-- A voyage is opened only by an agent of its line. Only staff change or delete one, or change
-  agents.
+- A voyage is opened only by an agent of its line, and not while the same call is open. Only staff
+  change or delete one, or change agents.
 
 These hold of a store that starts empty. Rows that an earlier version saved aren't examined.
 
@@ -276,8 +276,8 @@ about its own tallies, and how long a reply takes.
 
 **Checked at run time:**
 - On every change: only a voyage's line writes its paperwork, and only its terminal's keys its
-  tallies; only staff add terminals; a line has at most 100,000 voyages; a call that's open isn't
-  opened again; and a change to a voyage's documents discards its report, even one that's under way.
+  tallies; only staff add terminals; a line has at most 100,000 voyages; and a change to a voyage's
+  documents discards its report, even one that's under way.
 - When a report is saved, its documents are compared with the stored ones, and an upload's id is
   compared with those of the voyage's other documents. The proofs about stored data rely on both.
 

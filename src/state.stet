@@ -1,5 +1,5 @@
-// The stored data, and the rules that every change to it has to pass.
-part state_model
+// The stored data. src/state_rules.stet has the rules that every change to it has to pass.
+part state_model, state_rules
 
 import unicode
 import server/api_keys
@@ -382,128 +382,4 @@ fn State.content_keys(self, id: Str) -> List<(Text, Text)> {
 
 fn State.contents_at(self, key: (Text, Text)) -> Contents {
   @contents.get(key) else panic("the key was just found in this table")
-}
-
-const max_voyages_per_line = 100_000
-
-// Whether the change is made with one of the terminal's keys.
-fn has_key_of(tx: Tx, terminal: Str) -> Bool {
-  api_keys.list(tx.members, :team(terminal)).any(key => tx.caller_id == "key:{key.id}")
-}
-
-pub State is saved_state.Stored {
-  keeps_members = true
-  keeps_files = true
-
-  fn rules(before: State, after: State, edit tx: Tx) {
-    // A new table won't compile until it's listed here.
-    State { agents, terminals, voyages, documents, contents, pending, reports, usage: _ } = after
-
-    by_staff = tx.role >= staff_role
-    kept_agents = tx.keeps_rule(
-      "only staff change agents",
-      agents.all_changes(before.agents, (_, _, _) => by_staff),
-    )
-    proved require kept_agents
-    tx.guard_rule(
-      "only staff change terminals",
-      terminals.all_changes(before.terminals, (_, _, _) => by_staff),
-    )
-
-    own_line = voyages.all_new_values(
-      before.voyages,
-      voyage => voyage.line,
-      line => agents.get(tx.user_id)?.line == line,
-    )
-    kept_own_line = tx.keeps_rule("a voyage belongs to the line whose agent opened it", own_line)
-    proved require kept_own_line
-
-    within_quota = voyages.all_new_values(
-      before.voyages,
-      voyage => voyage.line,
-      line => voyages.count_by(it => it.line, line) <= max_voyages_per_line,
-    )
-    tx.guard_rule(
-      "a line's voyages are limited",
-      within_quota,
-      message: "Your line has too many voyages. Ask the port's staff to delete old ones.",
-    )
-
-    // If a call were opened twice, each copy would report the other's tallies as short.
-    opened_once = voyages.all_new_values(
-      before.voyages,
-      voyage => voyage.call(),
-      call => voyages.count_by(it => it.call, call) <= 1,
-    )
-    tx.guard_rule("a call isn't opened again while it's open", opened_once)
-
-    kept_voyages = tx.keeps_rule(
-      "only staff change or delete a voyage",
-      voyages.all_old_rows(before.voyages, _ => by_staff),
-    )
-    proved require kept_voyages
-
-    not_copies = documents.all_changes(before.documents, ((id, _, _), earlier, later) => {
-      added = later else return true
-      earlier is not none
-        or added.kind is not :tally
-        or documents.count_by(it => it.tally_bytes, (id, added.file.sha256)) <= 1
-    })
-
-    kept_single = tx.keeps_rule("a new tally isn't a copy of one that counts", not_copies)
-    proved require kept_single
-
-    by_their_author = documents.all_changes(before.documents, ((id, kind, _), _, _) => {
-      voyage = voyages.get(id) else return by_staff
-      if kind == Kind.tally.name {
-        has_key_of(tx, voyage.terminal)
-      } else {
-        agents.get(tx.user_id)?.line == voyage.line
-      }
-    })
-
-    tx.guard_rule(
-      "a voyage's line writes its paperwork, and its terminal its tallies",
-      by_their_author,
-    )
-
-    files_are_kept = documents.all_changes(before.documents, ((id, _, _), earlier, later) => {
-      earlier is none or later?.file == earlier?.file or not voyages.has(id)
-    })
-
-    kept_files =
-      tx.keeps_rule("an upload is kept as it was sent, as long as its voyage is", files_are_kept)
-    proved require kept_files
-
-    never_edited =
-      contents.all_changes(before.contents, (_, earlier, later) => earlier is none or later is none)
-    kept_contents = tx.keeps_rule("what a document says is never edited", never_edited)
-    proved require kept_contents
-
-    reports_are_current = contents.all_changes(before.contents, ((id, _), _, _) => {
-      not reports.has(id) and (pending.get(id) != before.pending.get(id) or not voyages.has(id))
-    })
-
-    tx.guard_rule(
-      "a change to a voyage's documents discards its report, even one that's under way",
-      reports_are_current,
-    )
-
-    // These never run.
-    if not tx.skips_proof {
-      proved require after.has_no_new_copy(before)
-
-      // Together these prove that every route and job keeps `is_valid` true.
-      proved require if before.has_true_reports() { after.has_true_reports() }
-      proved require if before.is_reported_or_waiting() { after.is_reported_or_waiting() }
-      proved require if before.contents_have_one_document() { after.contents_have_one_document() }
-      proved require if before.contents_have_one_document() and before.documents_have_contents() {
-        after.documents_have_contents()
-      }
-
-      proved require every id: Text {
-        if before.has_no_loop(id) { after.has_no_loop(id) }
-      }
-    }
-  }
 }
