@@ -5,12 +5,12 @@ part of bills
 // A manifest's line, and the open bill that has it.
 pub data Place { bill: Text, cargo: Cargo }
 
-pub spec fn carries(open: Map<Text, List<Cargo>>, bill: Text, cargo: Cargo) -> Bool {
-  open.get(bill) is some(load) and load.has(cargo)
+pub spec fn carries(open: OpenBills, bill: Text, cargo: Cargo) -> Bool {
+  open.loads.get(bill) is some(load) and load.has(cargo)
 }
 
 // Where a container is, or none if it isn't manifested.
-pub spec fn place_of(open: Map<Text, List<Cargo>>, container: Text) -> Place? {
+pub spec fn place_of(open: OpenBills, container: Text) -> Place? {
   opaque
 
   claim if result is some(place) {
@@ -21,8 +21,8 @@ pub spec fn place_of(open: Map<Text, List<Cargo>>, container: Text) -> Place? {
     }
   }
 
-  found =
-    try open.entry_list().first_where(each => each.value.any(cargo => cargo.container == container))
+  found = try open.loads.entry_list()
+    .first_where(each => each.value.any(cargo => cargo.container == container))
   Place {
     bill: found.key,
     cargo: try found.value.first_where(cargo => cargo.container == container),

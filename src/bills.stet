@@ -3,7 +3,7 @@
 // Manifests, amendments and corrections take effect in the order that they arrived. A bill
 // is *open* until it's split or merged away, and *replaced* from then on. Those still open at the
 // end are the final bills.
-part bill_model, fixes
+part bill_model, fixes, open_bills
 
 import csv
 import graph
@@ -34,29 +34,22 @@ pub type Refusal =
 // `turn` is how many bills were replaced before this one.
 data Replacement { turn: Int, successors: List<Text> }
 
-// Where a container is, so that a correction needn't search for it. A bill's containers share a
-// *lot*, so a merge can give them all to another bill without visiting each.
-data Slot { lot: Int, position: Int }
-
 pub type Bills {
-  pub readonly open: Map<Text, List<Cargo>> = Map(),
+  pub readonly open: OpenBills = OpenBills {},
   pub readonly record: List<Change> = [],
   replaced: Map<Text, Replacement> = Map(),
-  manifested: Map<Text, Slot> = Map(),
-  lots: List<Text> = [],  // The bill that has each lot.
 }
   // Each manifested container is on exactly one open bill.
   claim every container: Text {
-    total(@open, :copies_of(container)) == if @manifested.has(container) { 1 } else { 0 }
+    total(@open, :copies_of(container)) == if @open.slots.has(container) { 1 } else { 0 }
   }
   // So `place_of` accounts for all the cargo.
   claim every bill: Text, cargo: Cargo {
     if carries(@open, bill, cargo) { place_of(@open, cargo.container) == Place { bill, cargo } }
   }
   claim every container: Text {
-    @manifested.has(container) == (place_of(@open, container) is not none)
+    @open.slots.has(container) == (place_of(@open, container) is not none)
   }
-  claim is_indexed(@open, @manifested, @lots)
   // A bill that has been replaced holds no cargo.
   claim every bill, _ in @replaced { not @open.has(bill) }
   // No chain of amendments loops, since each link leads to a bill that was replaced later, or not
@@ -67,20 +60,6 @@ pub type Bills {
       if @replaced.get(next) is some(later) { later.turn > replacement.turn }
     }
   }
-
-// Whether each container's slot leads to it.
-spec fn is_indexed(open: Map<Text, List<Cargo>>, slots: Map<Text, Slot>, lots: [Text]) -> Bool {
-  every bill, load in open { is_lot_of(bill, load, slots, lots) }
-}
-
-spec fn is_lot_of(bill: Text, load: [Cargo], slots: Map<Text, Slot>, lots: [Text]) -> Bool {
-  every at, cargo in load {
-    slots.get(cargo.container) is some(slot)
-      and slot.position == at
-      and slot.lot == slots.get(load[0].container)?.lot
-      and lots.get(slot.lot) == bill
-  }
-}
 
 // The amounts that amendments conserve: an original bill's containers, its packages, and the
 // number of times that a container is listed.
@@ -98,8 +77,8 @@ pub spec fn amount(load: [Cargo], measure: Measure) -> Int {
   load.sum(cargo => weight(cargo, measure))
 }
 
-pub spec fn total(open: Map<Text, List<Cargo>>, measure: Measure) -> Int {
-  open.values().sum(load => amount(load, measure))
+pub spec fn total(open: OpenBills, measure: Measure) -> Int {
+  open.loads.values().sum(load => amount(load, measure))
 }
 
 pub fn Bills.new() -> Bills {
@@ -162,11 +141,11 @@ fn Bills.add(edit self, bill: Str, cargo: Cargo) {
   }
 
   @check_free(cargo.container)
-  stow(edit @open, edit @manifested, edit @lots, bill, cargo)
+  @open.stow(bill, cargo)
 }
 
 fn Bills.check_free(self, container: Str) {
-  if @manifested.has(container) { fail Refusal.container_repeated(container) }
+  if @open.slots.has(container) { fail Refusal.container_repeated(container) }
 }
 
 fn Bills.check_open(self, bill: Str) {
@@ -266,7 +245,7 @@ fn Bills.merge_bill(edit self, bill: Str, into: Str) {
   claim succeeds == ((old @open).has(bill) and into != bill and not (old @replaced).has(into))
 
   @check_replacement(bill, [into])
-  move_load(edit @open, edit @manifested, edit @lots, bill, into)
+  @open.move_load(bill, into)
   @replaced[bill] = Replacement { turn: @replaced.size, successors: [into] }
   prove every container: Text {
     if place_of(old @open, container) is some(from) {
@@ -284,12 +263,11 @@ fn Bills.split(edit self, split: Split) {
 
   successors = split.into.map(part => part.bill)
   @check_replacement(split.bill, successors)
-  part_of = assign_parts(@open[split.bill], split.into)
-  load = @open.swap_remove(split.bill) else panic("the bill was found to be open")
+  part_of = assign_parts(@open.loads[split.bill], split.into)
+  load = @open.close(split.bill)
   for at, cargo in load {
-    invariant is_indexed(@open, @manifested, @lots)
     invariant every container: Text {
-      @manifested.has(container) == (old @manifested).has(container)
+      @open.slots.has(container) == (old @open).slots.has(container)
     }
 
     invariant every measure: Measure {
@@ -312,7 +290,8 @@ fn Bills.split(edit self, split: Split) {
           or (load[..at].has(each) and successors[part_of[each.container]] == bill))
     }
 
-    stow(edit @open, edit @manifested, edit @lots, successors[part_of[cargo.container]], cargo)
+    prove every earlier in load[..at] { earlier.container != cargo.container }
+    @open.stow(successors[part_of[cargo.container]], cargo)
   }
 
   @replaced[split.bill] = Replacement { turn: @replaced.size, successors }
@@ -416,85 +395,4 @@ fn assign_parts(load: [Cargo], parts: [Part]) -> Map<Text, Int> {
   }
 
   part_of
-}
-
-// Adds one container to a bill, which it opens if need be.
-fn stow(
-  edit open: Map<Text, List<Cargo>>,
-  edit slots: Map<Text, Slot>,
-  edit lots: List<Text>,
-  bill: Str,
-  cargo: Cargo,
-) {
-  proved require is_indexed(open, slots, lots)
-  proved require every other: Text, each: Cargo {
-    if carries(open, other, each) { each.container != cargo.container }
-  }
-
-  claim is_indexed(open, slots, lots)
-  claim every container: Text {
-    slots.has(container) == (container == cargo.container or (old slots).has(container))
-  }
-
-  claim every measure: Measure {
-    total(open, measure) == total(old open, measure) + weight(cargo, measure)
-  }
-
-  claim every other: Text { open.has(other) == (other == bill or (old open).has(other)) }
-  claim every other: Text, each: Cargo {
-    carries(open, other, each)
-      == (carries(old open, other, each) or (other == bill and each == cargo))
-  }
-
-  edit load = open.get_or_insert(bill, [])
-  lot = if load.first() is some(first) { slots[first.container].lot } else { lots.size }
-  if load.is_empty() { lots.push(bill) }
-  slots[cargo.container] = Slot { lot, position: load.size }
-  load.push(cargo)
-}
-
-// Closes a bill and gives all of its cargo to another, which it opens if need be.
-fn move_load(
-  edit open: Map<Text, List<Cargo>>,
-  edit slots: Map<Text, Slot>,
-  edit lots: List<Text>,
-  from: Str,
-  into: Str,
-) {
-  proved require is_indexed(open, slots, lots) and from != into
-  claim is_indexed(open, slots, lots)
-  claim every container: Text { slots.has(container) == (old slots).has(container) }
-  claim every measure: Measure { total(open, measure) == total(old open, measure) }
-  claim every bill: Text {
-    open.has(bill) == (bill == into or (bill != from and (old open).has(bill)))
-  }
-
-  claim every bill: Text, cargo: Cargo {
-    carries(open, bill, cargo)
-      == ((bill != from and carries(old open, bill, cargo))
-        or (bill == into and carries(old open, from, cargo)))
-  }
-
-  var moved = open.swap_remove(from) else panic("the bill was found to be open")
-
-  // Moving the shorter list keeps a long chain of merges from taking quadratic time.
-  edit load = open.get_or_insert(into, [])
-  if load.size < moved.size { swap(edit load, edit moved) }
-  first = load.first() else return
-  lot = slots[first.container].lot
-  lots[lot] = into
-  for at, cargo in moved {
-    invariant every container: Text {
-      slots.get(container)
-        == if moved[..at].find_where(each => each.container == container) is some(i) {
-          Slot { lot, position: load.size + i }
-        } else {
-          (old slots).get(container)
-        }
-    }
-
-    slots[cargo.container] = Slot { lot, position: load.size + at }
-  }
-
-  load.append(moved)
 }

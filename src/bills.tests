@@ -24,7 +24,7 @@ fn amended(steps: [Step]) -> Bills {
 
 fn Bills.listing(self) -> Text {
   var lines = List<Text>()
-  for bill, load in @open {
+  for bill, load in @open.loads {
     for cargo in load {
       lines.push("{cargo.container}:{cargo.packages} {cargo.original}>{bill}")
     }

@@ -153,7 +153,7 @@ fn Bills.check_fix(self, fix: Fix) {
     @check_open(bill)
     @check_free(fix.container)
   } else {
-    if not @manifested.has(fix.container) { fail Refusal.unknown_container(fix.container) }
+    if not @open.slots.has(fix.container) { fail Refusal.unknown_container(fix.container) }
     if fix.effect is :renumber(number) { @check_free(number) }
   }
 }
@@ -180,10 +180,5 @@ fn Bills.unload(edit self, container: Str) -> (Text, Cargo) {
     place_of(@open, other) == if other == container { none } else { place_of(old @open, other) }
   }
 
-  slot = @manifested.swap_remove(container) else panic("the container was found to be manifested")
-  bill = @lots[slot.lot]
-  edit load = @open[bill]
-  cargo = load.swap_remove(slot.position)
-  if load.get(slot.position) is some(moved) { @manifested[moved.container] = slot }
-  (bill, cargo)
+  @open.unload(container)
 }

@@ -71,7 +71,7 @@ pub fn totals_of(findings: Findings) -> Totals {
 
 // Whether the listing names a final bill that has this container, as it was declared.
 pub spec fn is_true_listing(final: Bills, container: Text, listing: Listing) -> Bool {
-  final.open.get(listing.bill) is some(load)
+  final.open.loads.get(listing.bill) is some(load)
     and load.has(Cargo { container, packages: listing.packages, original: listing.original })
 }
 
@@ -105,7 +105,7 @@ pub spec fn is_finding_for(
 pub fn reconcile(final: Bills, tallies: [Tallied]) -> Findings {
   // Every tallied container is reported, and every manifested one is reported with its bill.
   claim every line in tallies { result.has(line.container) }
-  claim every _, load in final.open {
+  claim every _, load in final.open.loads {
     every cargo in load { is_listed(result, cargo.container) }
   }
 
@@ -148,7 +148,7 @@ pub fn reconcile(final: Bills, tallies: [Tallied]) -> Findings {
 
 // Returns a finding for each manifested container, with nothing tallied yet.
 fn list_cargo(final: Bills) -> Findings {
-  claim every _, load in final.open {
+  claim every _, load in final.open.loads {
     every cargo in load { result.has(cargo.container) }
   }
 
@@ -160,7 +160,7 @@ fn list_cargo(final: Bills) -> Findings {
   }
 
   var findings = Findings()
-  for bill, load in final.open {
+  for bill, load in final.open.loads {
     for cargo in load {
       listing = Listing { bill, original: cargo.original, packages: cargo.packages }
       findings[cargo.container] = Finding { listing }
