@@ -11,7 +11,14 @@ import ./state { State }
 import ./voyages
 
 // Each route that names a voyage, other than those for staff. Add a case for each new one.
-pub type Question = voyage | documents | file(Kind, Text) | report | sheet | record | write(Kind)
+pub type Question =
+  | voyage
+  | documents
+  | file(Kind, Text)
+  | report
+  | discrepancies
+  | record
+  | write(Kind)
 
 type Answer = sent(Response) | sent_file(attachments.File) | allowed | refused(error.Error)
 
@@ -22,7 +29,7 @@ fn answer(state: State, party: Party, id: Str, question: Question) -> Answer {
       :documents => :sent(documents.list_reply(state, party, id))
       :file(kind, name) => :sent_file(documents.file_to_send(state, party, id, kind, name))
       :report => :sent(reports.report_reply(state, party, id))
-      :sheet => :sent(reports.sheet_reply(state, party, id))
+      :discrepancies => :sent(reports.discrepancies_reply(state, party, id))
       :record => :sent(reports.record_reply(state, party, id))
       :write(kind) => {
         access.check_may_write(state, party, id, kind)

@@ -3,12 +3,12 @@ import csv
 import error
 import json { Json }
 import server/http { Request, SignedIn }
-import server/sheets
 import server/verbs { Verbs }
 import ./access { Party }
 import ./bills { Change }
 import ./documents { DocumentView }
 import ./matching { Finding, Findings, Outcome, Totals }
+import ./spreadsheet { Cell }
 import ./state { database, is_report_of, Report, State }
 
 // The largest report has 300,000 containers and 100,000 corrections, in 150 MB of JSON.
@@ -170,26 +170,24 @@ pub fn report_reply(state: State, party: Party, id: Str) -> http.Response {
 
 fn download_discrepancies(caller: SignedIn<Text>, request: Request, id: Str) -> http.Response {
   party = access.party_now(caller)
-  database.read(request, state => sheet_reply(state, party, id))
+  database.read(request, state => discrepancies_reply(state, party, id))
 }
 
-pub fn sheet_reply(state: State, party: Party, id: Str) -> http.Response {
+pub fn discrepancies_reply(state: State, party: Party, id: Str) -> http.Response {
   report = current_report(state, party, id)
-  var sheet = csv.Writer.for_people(',')
-  sheet.write_header<Row>()
-  for row in discrepancies(report.findings) { write_row(edit sheet, row) }
-  sheets.download("discrepancies.csv", sheet)
+  spreadsheet.download("discrepancies.csv", discrepancies(report.findings), discrepancy_cells)
 }
 
-fn write_row(edit sheet: csv.Writer, row: Row) {
-  words: List<Text> = [
-    row.container,
-    row.outcome.name,
-    row.final_bill else "",
-    row.original_bill else "",
+fn discrepancy_cells(row: Row) -> [Cell; 7] {
+  [
+    :word(row.container),
+    :word(row.outcome.name),
+    :word(row.final_bill else ""),
+    :word(row.original_bill else ""),
+    :count(row.packages_declared),
+    :count(row.packages_tallied),
+    :count(row.times_tallied),
   ]
-  counts = [row.packages_declared, row.packages_tallied, row.times_tallied].map(count_cell)
-  sheet.write_row_with_nulls(words + counts, nulls: [], kinds: words.map(format_for))
 }
 
 fn download_record(caller: SignedIn<Text>, request: Request, id: Str) -> http.Response {
@@ -199,42 +197,19 @@ fn download_record(caller: SignedIn<Text>, request: Request, id: Str) -> http.Re
 
 pub fn record_reply(state: State, party: Party, id: Str) -> http.Response {
   _ = current_report(state, party, id)  // It's sent to the same readers, and at the same times.
-  var sheet = csv.Writer.for_people(',')
-  sheet.write_header<Change>()
-  for change in state.record(id) { write_change(edit sheet, change) }
-  sheets.download("corrections.csv", sheet)
+  spreadsheet.download("corrections.csv", state.record(id), change_cells)
 }
 
-fn write_change(edit sheet: csv.Writer, change: Change) {
-  cells: List<Text> = [
-    change.file,
-    change.action.name,
-    change.container,
-    change.new_container else "",
-    change.bill,
-    change.original_bill,
-    count_cell(change.packages_before),
-    count_cell(change.packages_after),
-    change.reason,
+fn change_cells(change: Change) -> [Cell; 9] {
+  [
+    :word(change.file),
+    :word(change.action.name),
+    :word(change.container),
+    :word(change.new_container else ""),
+    :word(change.bill),
+    :word(change.original_bill),
+    :count(change.packages_before),
+    :count(change.packages_after),
+    :word(change.reason),
   ]
-  sheet.write_row_with_nulls(cells, nulls: [], kinds: cells.map(format_for))
-}
-
-fn count_cell(count: Int?) -> Text { count.map(number => "{number}") else "" }
-
-// `write_record` gives a whole column one format. But :words misses a date such as MAR2701, and
-// :codes would put a ' before every container's number.
-fn format_for(cell: Str) -> csv.ColumnFormat {
-  if may_be_date(cell) { :codes } else { :words }
-}
-
-const months =
-  "JANUARY FEBRUARY MARCH APRIL MAY JUNE JULY AUGUST SEPTEMBER OCTOBER NOVEMBER DECEMBER"
-
-// Whether its letters begin a month's name, and it has no more digits in a row than a year has.
-fn may_be_date(cell: Str) -> Bool {
-  letters = cell.bytes.filter(byte => byte.is_letter()).upper_ascii()
-  letters.size >= 3
-    and months.words().any(month => month.bytes.starts_with(letters))
-    and cell.bytes.split_where(byte => not byte.is_digit()).all(digits => digits.size <= 4)
 }
