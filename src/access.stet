@@ -94,6 +94,14 @@ pub fn check_may_read(state: State, party: Party, id: Str, kind: Kind) {
   if not party.may_read(kind) { fail error.forbidden(code: "not_allowed") }
 }
 
+// The report, its sheets and its totals all tell of the paperwork, so a terminal gets none of them.
+pub fn Party.may_read_report(self) -> Bool { self is not :terminal(_) }
+
+pub fn check_may_read_report(state: State, party: Party, id: Str) {
+  _ = voyage(state, party, id)
+  if not party.may_read_report() { fail error.forbidden(code: "not_allowed") }
+}
+
 // Whose quota of disk space the party's uploads count against.
 pub fn Party.quota_owner(self) -> Text {
   match self {

@@ -23,14 +23,22 @@ pub fn add_routes(edit router: http.Router<Text>) {
   router.read("GET /voyages/:id/corrections.csv", download_record)
 }
 
+// The report and both sheets are sent to the same readers, and at the same times.
+fn check_may_send(state: State, party: Party, id: Str) {
+  access.check_may_read_report(state, party, id)
+  if not state.reports.has(id) {
+    fail error.with_retry_after(
+      error.conflict("The voyage is being reconciled. Ask again shortly.", code: "reconciling"),
+      1s,
+    )
+  }
+}
+
 fn current_report(state: State, party: Party, id: Str) -> Report {
   claim if succeeds and state.is_valid() { is_report_of(result.findings, state.contents_of(id)) }
 
-  access.check_may_read(state, party, id, :manifest)
-  state.reports.get(id) else fail error.with_retry_after(
-    error.conflict("The voyage is being reconciled. Ask again shortly.", code: "reconciling"),
-    1s,
-  )
+  check_may_send(state, party, id)
+  state.reports.get(id) else panic("the report was just found")
 }
 
 // A container, as the report shows it. One that's unmanifested has no bills and nothing declared.
@@ -196,7 +204,7 @@ fn download_record(caller: SignedIn<Text>, request: Request, id: Str) -> http.Re
 }
 
 pub fn record_reply(state: State, party: Party, id: Str) -> http.Response {
-  _ = current_report(state, party, id)  // It's sent to the same readers, and at the same times.
+  check_may_send(state, party, id)
   spreadsheet.download("corrections.csv", state.record(id), change_cells)
 }
 

@@ -69,9 +69,8 @@ fn standing_of(state: State, party: Party, id: Str, voyage: Voyage) -> VoyageVie
   }
 }
 
-// Totals tell of the manifest, so they go only to those who may read the report.
 fn totals_for(state: State, party: Party, id: Str) -> Totals? {
-  if not party.may_read(:manifest) { return none }
+  if not party.may_read_report() { return none }
   state.reports.get(id).map(report => matching.totals_of(report.findings))
 }
 
