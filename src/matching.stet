@@ -75,10 +75,6 @@ pub spec fn is_true_listing(final: Bills, container: Text, listing: Listing) -> 
     and load.has(Cargo { container, packages: listing.packages, original: listing.original })
 }
 
-spec fn is_listed(findings: Findings, container: Text) -> Bool {
-  findings.get(container) is some(finding) and finding.listing is not none
-}
-
 // Whether this is just what to report of a container, given its place on the final bills.
 pub spec fn is_finding_for(
   found: Finding?,
@@ -103,31 +99,14 @@ pub spec fn is_finding_for(
 
 // `tallies` has the lines of all of the voyage's tally sheets.
 pub fn reconcile(final: Bills, tallies: [Tallied]) -> Findings {
-  // Every tallied container is reported, and every manifested one is reported with its bill.
-  claim every line in tallies { result.has(line.container) }
-  claim every _, load in final.open.loads {
-    every cargo in load { is_listed(result, cargo.container) }
-  }
-
-  claim every container, finding in result {
-    if finding.listing is some(listing) {
-      is_true_listing(final, container, listing)
-    } else {
-      finding.times_tallied > 0
-    }
-  }
-
-  claim every container, finding in result {
-    finding.times_tallied == tallies.count(line => line.container == container)
-      and finding.packages_tallied
-        == tallies.sum(line => if line.container == container { Int(line.packages) } else { 0 })
-  }
-
+  // Each container that's manifested or tallied is reported, with its final bill if it has one and
+  // the counts of its tally lines, and no other container is.
   claim every container: Text {
     is_finding_for(result.get(container), container, bills.place_of(final.open, container), tallies)
   }
 
-  // Nobody is told that a container is short when a clerk saw it land, or it was never aboard.
+  // SPEC.md's own rule: nobody is told that a container is short when a clerk saw it land, or it
+  // was never aboard.
   claim every container, finding in result {
     if finding.outcome() is :short {
       (every line in tallies { line.container != container })
