@@ -1,73 +1,66 @@
 # Port Manifest Tally Reconciler
 
-An HTTP service that reconciles a voyage's cargo manifests against the terminal's tally sheets. It
-follows each bill of lading through its splits and merges, matches the tallied containers to the
-final bills, and reports those that landed short, over or unmanifested. Agents can correct a
-manifest, and each correction goes on record. Every upload is kept, and sets off a new
+When a vessel unloads, the shipping line's manifest and the terminal's tally sheets rarely agree.
+This HTTP service finds where they differ. The line's agents upload manifests, amendments that split
+or merge bills of lading, and corrections, and the terminal uploads a tally for each hatch. The
+service follows each bill to its final form, matches the tallied containers to the final bills, and
+reports those that landed short, over or unmanifested. Every upload is kept, and sets off a new
 reconciliation in the background, where shipping lines take turns.
 
-## Running it
+## Reconciling a voyage
+
+Build the server and start it. The two settings make the first account for the port's staff.
 
     stet build
     ADMIN_NAME=port ADMIN_PASSWORD='a long password' tmp/main
 
-That makes the first staff account. The server listens on `HOST` and `PORT` (127.0.0.1:8080), and
-keeps its data in the folder `DATA` (data/). Every voyage is also held in memory, at 300 to 500 bytes
-for each container, until staff delete it. Keep that under half of `STET_MEMORY`, which is the
-machine's memory unless you set it. The largest report needs up to 512 MiB more while it's sent, so
-a small server that's nearly full may answer 503 for it.
+It listens on `HOST` and `PORT` (127.0.0.1:8080), and keeps its data in the folder `DATA` (data/).
+Before you run it for a real port, read "Memory" below.
 
-`LINE_ENTRIES` limits how many entries each shipping line may have in its manifests, amendments and
-corrections, over all of its voyages. An entry is a manifest's or a correction's line, or a bill or
-container that an amendment names. The default is 1,000,000, and anything but a positive whole
-number, even an empty value, stops the start. To choose it, divide half of `STET_MEMORY` by 500
-bytes, and then by the number of lines. So 8 GB and 20 lines allow 400,000, and the default takes
-about 1 GB for each line. Check that this covers the containers that your busiest line lands in the
-months that you keep voyages, and add memory if it doesn't. You can lower it at any restart, and no
-line loses what it has. A correction's line fits in those 500 bytes if its reason is a few words,
-but takes up to 900 with the longest, so divide by that to be safe from any line.
-
-That limit is for each line alone, and tallies don't count toward it. So several lines together, or
-a terminal, can still fill the server, as "When the server is full" describes.
-
-Here is one voyage, from start to finish:
+In a second shell, this takes one voyage from start to finish. It needs curl and Python.
 
 ```sh
 api=http://127.0.0.1:8080
 field() { python3 -c "import json, sys; print(json.load(sys.stdin)['$1'])"; }
-as() { token=$1 path=$2; shift 2; curl -s -H "Authorization: Bearer $token" "$api$path" "$@"; }
+as() { token=$1 route=$2; shift 2; curl -fsS -H "Authorization: Bearer $token" "$api$route" "$@"; }
+quietly() { "$@" > /dev/null; }
 
 # The port's staff make an account for a line's agent, and a key for a terminal.
 staff=$(curl -s $api/login --json '{"name":"port","password":"a long password"}' | field token)
-as $staff /agents --json '{"name":"ann","password":"another password","line":"MAEU"}'
+quietly as $staff /agents --json '{"name":"ann","password":"another password","line":"MAEU"}'
 key=$(as $staff /terminals/T1/keys --json '{"label":"quay","password":"a long password"}' | field key)
 
 # The agent opens a voyage, and uploads its manifest and an amendment.
 ann=$(curl -s $api/login --json '{"name":"ann","password":"another password"}' | field token)
 id=$(as $ann /voyages --json '{"vessel":"Emma","number":"701E","terminal":"T1"}' | field id)
-as $ann /voyages/$id/documents/manifest/first.csv -X PUT --data-binary 'bill,container,packages
+quietly as $ann /voyages/$id/documents/manifest/first.csv -X PUT --data-binary 'bill,container,packages
 A,MSKU0000001,10
 A,MSKU0000002,20
 B,MSKU0000003,30'
-as $ann /voyages/$id/documents/amendment/first.json -X PUT --json '{"steps":[
+quietly as $ann /voyages/$id/documents/amendment/first.json -X PUT --json '{"steps":[
   {"type":"split","bill":"A","into":[{"bill":"A1","containers":["MSKU0000001"]},
                                      {"bill":"A2","containers":["MSKU0000002"]}]},
   {"type":"merge","bills":["A2","B"],"into":"C"}]}'
 
 # The terminal uploads a hatch's tally.
-as $key /voyages/$id/documents/tally/hatch-1.csv -X PUT --data-binary 'container,packages
+quietly as $key /voyages/$id/documents/tally/hatch-1.csv -X PUT --data-binary 'container,packages
 MSKU0000001,10
 MSKU0000003,31
 TGHU0000009,5'
 
+# Once the voyage has been reconciled, the agent downloads its discrepancies.
 sleep 1
 as $ann /voyages/$id/discrepancies.csv
 ```
+
+It prints this sheet:
 
     container,outcome,final_bill,original_bill,packages_declared,packages_tallied,times_tallied
     TGHU0000009,unmanifested,,,,5,1
     MSKU0000002,short,C,A,20,0,0
     MSKU0000003,over,C,B,30,31,1
+
+Each container has one of five outcomes, and the sheet lists those that didn't match.
 
 | Outcome | The container is |
 |-|-|
@@ -79,52 +72,6 @@ as $ann /voyages/$id/discrepancies.csv
 
 Manifests list only the cargo for this port, so `over` doesn't mean "meant for another port".
 
-## When the server is full
-
-**All voyages together may count as five eighths of `STET_MEMORY`.** An upload or a new voyage that
-would pass that gets 507 `memory`, for every line and terminal, until staff delete voyages or files
-are withdrawn. The rest of the memory is kept so that the server can restart with the same settings,
-and staff can log in, read reports and delete voyages.
-
-A voyage counts as the memory that it takes once it's reconciled, and never as less than 500 bytes
-for each entry. src/footprint.stet has the details.
-
-| Each | Counts as about |
-|-|-|
-| Manifested container, with its tally line | 500 bytes, or up to 600 with the longest numbers |
-| Container that's only tallied | 250 bytes |
-| Voyage, and each of its files | 2 KB, and 1.2 KB |
-
-So 512 MiB holds 133 voyages of 5,000 containers, and 4 GiB eight times as many. That's a quarter
-more than the advice on `LINE_ENTRIES` allows. It falls short of that advice only if most voyages
-have under 50 containers or so, or most entries are in corrections that each add over 32,000
-containers with the longest numbers. At each start, the log says how full the server is:
-
-    room: the voyages count as 263 MiB, and may come to 320 MiB
-
-**To recover data that an earlier version overfilled:**
-1. Stop the server, and copy `DATA`. An earlier version can't open it once this one has used it.
-2. Start this version with twice the `STET_MEMORY`, on a larger machine if need be. The usual setting
-   is often enough, but not if the server exits, or staff get 503 or 507.
-3. As staff, delete old voyages until they count as less than five eighths of the usual setting.
-   That's about half of them. Restart to see the new count.
-4. Start the server with the usual setting.
-
-Delete voyages in the same way before you lower `STET_MEMORY`.
-
-## Replacing a staff account
-
-`ADMIN_PASSWORD` is used only when an account is made, and each `ADMIN_NAME` makes one only once. So
-a new value doesn't change a password: its owner does that with `POST /password`. If someone leaves,
-or a password is lost or stolen, start the server with a new name, and remove the old one:
-
-    ADMIN_NAME=port2 ADMIN_PASSWORD='another long password' ADMIN_REMOVE=port tmp/main
-
-That removes `port` for good and ends its sessions, before any request is served. A name that isn't
-a staff account's, even an agent's, removes nothing. The log says which happened, and the server
-starts either way, so the setting can stay. The agents and terminals' keys that the account made
-keep working. If its owner may have kept their passwords or keys, replace those too.
-
 ## How each voyage stands
 
 The list of voyages shows which need attention, so there's no need to fetch each report.
@@ -133,6 +80,8 @@ The list of voyages shows which need attention, so there's no need to fetch each
 ```sh
 as $ann /voyages
 ```
+
+The reply is one line of JSON, with its own id and time:
 
     {"items":[{"id":"…","line":"MAEU","terminal":"T1","vessel":"Emma","number":"701E",
                "totals":{"matched":1,"short":1,"over":1,"unmanifested":1,"packages_missing":0},
@@ -149,7 +98,7 @@ A correction is a sheet that changes what's manifested from then on, so the mani
 amendments needn't be sent again. This one clears the three discrepancies above:
 
 ```sh
-as $ann /voyages/$id/documents/correction/k1 -X PUT --data-binary 'action,container,bill,packages,reason
+quietly as $ann /voyages/$id/documents/correction/k1 -X PUT --data-binary 'action,container,bill,packages,reason
 recount,MSKU0000003,,31,recounted
 add,TGHU0000009,A1,5,left off
 strike,MSKU0000002,,,not loaded'
@@ -211,15 +160,94 @@ A tally that's sent again under another name gets 409 `duplicate_file`. Only ide
 caught. If the sheet is exported afresh, with so much as another line ending, it counts again and
 its containers become over, until one of the two is withdrawn.
 
+## Memory
+
+Every voyage is held in memory until staff delete it. `STET_MEMORY` says how much the server may
+use, and is the machine's memory unless you set it.
+
+**Plan for the voyages to take half of `STET_MEMORY`. The server refuses more at five eighths.** The
+half is advice, which you follow by setting each line's `LINE_ENTRIES`. The five eighths is a fixed
+limit on all lines and terminals together. It's a quarter more than the half, so the lines normally
+reach their own limits before the server is full. The rest of the memory is kept so that the server
+can restart with the same settings, and staff can log in, read reports and delete voyages. The
+largest report needs up to 512 MiB while it's sent, so a small server that's nearly full may answer
+503 for it.
+
+### Choosing `LINE_ENTRIES`
+
+`LINE_ENTRIES` limits how many entries each shipping line may have in the manifests, amendments and
+corrections that it hasn't withdrawn, over all of its voyages. An entry is a manifest's or a
+correction's line, or a bill or container that an amendment names. An upload that would pass the
+limit gets 403 `over_quota`. The default is 1,000,000, and anything but a positive whole number, even
+an empty value, stops the start. You can lower it at any restart, and no line loses what it has.
+
+To choose it, divide half of `STET_MEMORY` by 500 bytes, and then by the number of lines. So 8 GB and
+20 lines allow 400,000, and the default needs about 1 GB of `STET_MEMORY` for each line. A
+correction's line fits in those 500 bytes if its reason is a few words, but takes up to 900 with the
+longest, so divide by that to be safe from any line. Check that the result covers the containers that
+your busiest line lands in the months that you keep voyages, and add memory if it doesn't.
+
+### When the server is full
+
+An upload or a new voyage that would take all the voyages past five eighths of `STET_MEMORY` gets 507
+`memory`. That goes for every line and terminal, until staff delete voyages or files are withdrawn.
+At each start, the log says how full the server is:
+
+    room: the voyages count as 263 MiB, and may come to 320 MiB
+
+A voyage counts as the memory that it takes once it's reconciled, and never as less than 500 bytes
+for each entry. So 512 MiB holds 133 voyages of 5,000 containers, and 4 GiB holds eight times as
+many. src/footprint.stet has the details.
+
+| Each | Counts as about |
+|-|-|
+| Manifested container, with its tally line | 500 bytes, or up to 600 with the longest numbers |
+| Container that's only tallied | 250 bytes |
+| Voyage, and each of its files | 2 KB, and 1.2 KB |
+
+Tallies don't count toward `LINE_ENTRIES`, so a terminal can fill the server however you set it. The
+lines can too, if you allow them more than is advised above. With the advised limit, they can only if
+most voyages have under 50 containers or so, or most entries are in corrections that each add over
+32,000 containers with the longest numbers.
+
+### Recovering data that an earlier version overfilled
+
+1. Stop the server, and copy `DATA`. An earlier version can't open it once this one has used it.
+2. Start this version with twice the `STET_MEMORY`, on a larger machine if need be. The usual setting
+   is often enough, but not if the server exits, or staff get 503 or 507.
+3. As staff, delete old voyages until they count as less than five eighths of the usual setting.
+   That's about half of them. Restart to see the new count.
+4. Start the server with the usual setting.
+
+Delete voyages in the same way before you lower `STET_MEMORY`.
+
+## Replacing a staff account
+
+`ADMIN_PASSWORD` is used only when an account is made, and each `ADMIN_NAME` makes one only once. So
+a new value doesn't change a password: its owner does that with `POST /password`. If someone leaves,
+or a password is lost or stolen, start the server with a new name, and remove the old one:
+
+    ADMIN_NAME=port2 ADMIN_PASSWORD='another long password' ADMIN_REMOVE=port tmp/main
+
+That removes `port` for good and ends its sessions, before any request is served. A name that isn't
+a staff account's, even an agent's, removes nothing. The log says which happened, and the server
+starts either way, so the setting can stay. The agents and terminals' keys that the account made
+keep working. If its owner may have kept their passwords or keys, replace those too.
+
 ## What's proved, and what isn't
+
+How bills are followed and containers are matched is proved for every input, and so are the rules on
+stored data and replies that are listed below. Reading the files, the limits, and that background
+work gets done are only tested. `stet prove --thorough` checks the proofs, and
+`stet test --thorough --scripts` runs the tests.
 
 The proofs cover the work between reading a file and writing a reply as JSON or CSV. So they can't
 tell if a file was misread: a stray quote in a manifest can hide its next lines, as NOTES.md says.
 They assume that Stet's libraries, such as the store, work. They don't rule out a request that fails
 with a panic and saves nothing.
 
-**Proved of any manifests, amendments, corrections and tally lines** (src/bills.stet, src/fixes.stet,
-src/matching.stet):
+**Proved of any manifests, amendments, corrections and tally lines** (src/bills.stet,
+src/open_bills.stet, src/fixes.stet, src/matching.stet):
 - Splits and merges never change an original bill's count of containers or of packages. Each
   manifested container ends on exactly one final bill, the one that the steps name, with the
   packages that were declared or last corrected for it.
@@ -235,7 +263,7 @@ src/matching.stet):
   bill, or as unmanifested if it has none. Its counts are those of its tally lines.
 - A container is short if and only if it's manifested and no tally line has it.
 
-**Proved of the stored data, for every route and background job** (`State.rules`,
+**Proved of the stored data, for every route and background job** (src/state_rules.stet,
 src/state_model.stet):
 - A stored report is the one for all of that voyage's documents that aren't withdrawn, and no
   others.
@@ -246,8 +274,8 @@ src/state_model.stet):
 - A tally is never added while another with the same SHA-256 hash counts for its voyage.
 - No voyage has amendments that loop.
 - A voyage that has no report is on the list of those to be reconciled, under its own line.
-- A voyage is opened only by an agent of its line, and not while the same call is open. Only staff
-  change or delete one, or change agents.
+- A voyage is opened only by an agent of its line, and not while that line has the same vessel and
+  number open at that terminal. Only staff change or delete a voyage, or change agents.
 
 These hold of a store that starts empty. Rows that an earlier version saved aren't examined.
 
@@ -275,31 +303,33 @@ proofs also leave out the list of voyages, a terminal's list of documents, the r
 about its own tallies, and how long a reply takes.
 
 **Checked at run time:**
-- On every change: only a voyage's line writes its paperwork, and only its terminal's keys its
-  tallies; only staff add terminals; a line has at most 100,000 voyages; and a change to a voyage's
-  documents discards its report, even one that's under way.
+- Every change is checked against four more rules. Only a voyage's line writes its paperwork, and
+  only its terminal's keys its tallies. Only staff add terminals. A line has at most 100,000 voyages.
+  A change to a voyage's documents discards its report, even one that's under way.
 - When a report is saved, its documents are compared with the stored ones, and an upload's id is
   compared with those of the voyage's other documents. The proofs about stored data rely on both.
 
 **Only tested:**
-- Reading the files, including that no quote hides a tally's lines.
-- Which refusal a correction gets, and that the record's `file` is the name it was uploaded under.
+- That files are read rightly, and that no quote hides a tally's lines.
+- That an upload gets the right refusal, and that the record's `file` is the name that a correction
+  was uploaded under.
 - That a spreadsheet wouldn't run or change a cell of either sheet.
 - That uploads take effect in the order that they arrived, that a valid upload or withdrawal is
   accepted and saved, and that a refused file changes nothing.
 - That the list and the single voyage both send `totals` and `changed_at`, and that neither field
   changes on a restart, or when a file is sent or withdrawn again.
-- The order of the report's containers, and that the JSON and CSV have just the rows that were
+- That the report's containers are in order, and that the JSON and CSV have just the rows that were
   proved. src/model.tests compares whole reports and sheets with a plain model, after generated
   uploads, withdrawals and power losses. It also adds up each original bill from the manifests and
   the record that's sent, and compares that with the report.
 - That a removed staff account can do nothing, and that any upload with `Content-Range` is refused.
-- Which spellings of a vessel and a number are the same call.
+- That a vessel and a number are the same if their spellings differ only in spacing and case.
 - That the lists of voyages and documents show nothing that's hidden from the caller.
 - That a waiting voyage does get reconciled, even after a crash or a disk fault, and that lines take
   turns.
-- The limits on a file, a voyage and a line. src/quotas.tests compares each line's room with a plain
-  model, and test/run.stet takes voyages and a line to their largest sizes on the built server.
+- That the limits on a file, a voyage and a line hold. src/quotas.tests compares each line's room
+  with a plain model, and test/run.stet takes voyages and a line to their largest sizes on the built
+  server.
 - That a full server restarts, lets staff delete voyages, and has taken all that the advice on
   `LINE_ENTRIES` allows. The limit rests on measured sizes, so test/full_memory.stet and
   test/memory_shapes.stet fill and restart the built server. The scripts in slow/ do so with more
