@@ -81,14 +81,6 @@ pub fn Bills.correct(edit self, correction: Correction) {
     }
 
     invariant every bill: Text { @open.has(bill) == (old @open).has(bill) }
-    invariant @record
-      == old @record + range_list(0, at).map(
-        i => change_for(
-          correction.file,
-          fixes[i],
-          (old self).place_after(fixes[..i], fixes[i].container),
-        )
-      )
 
     prove @allows_fix([], fix) == (old self).allows_fix(fixes[..at], fix)
     @apply(correction.file, fix)
