@@ -137,7 +137,7 @@ pub spec fn Bills.place_after(self, done: [Fix], container: Text) -> Place? {
 spec fn Bills.allows_fix(self, done: [Fix], fix: Fix) -> Bool {
   is_manifested = @place_after(done, fix.container) is not none
   match fix.effect {
-    :add(bill, _) => @open.has(bill) and not is_manifested
+    :add(bill, _) => @open.loads.has(bill) and not is_manifested
     :strike | :recount(_) => is_manifested
     :renumber(number) => is_manifested and @place_after(done, number) is none
   }
@@ -150,15 +150,16 @@ spec fn Bills.follows(self, earlier: Bills, step: Step) -> Bool {
   })
     and every bill: Text {
       @replaced.has(bill) == (replaces(step, bill) or earlier.replaced.has(bill))
-        and @open.has(bill)
-          == (not replaces(step, bill) and (gives_cargo_to(step, bill) or earlier.open.has(bill)))
+        and @open.loads.has(bill)
+          == (not replaces(step, bill)
+            and (gives_cargo_to(step, bill) or earlier.open.loads.has(bill)))
     }
 }
 
 // Whether one manifest may be added to these bills: all of its bills and containers are new.
 pub spec fn Bills.allows_manifest(self, manifest: [Cargo]) -> Bool {
   has_no_repeats(manifest.map(cargo => cargo.container)) and every cargo in manifest {
-    not @open.has(cargo.original)
+    not @open.loads.has(cargo.original)
       and not @replaced.has(cargo.original)
       and place_of(@open, cargo.container) is none
   }
@@ -182,7 +183,7 @@ pub spec fn Bills.allows_step(self, done: [Step], step: Step) -> Bool {
 }
 
 spec fn Bills.is_open_after(self, done: [Step], bill: Text) -> Bool {
-  last = done.last() else return @open.has(bill)
+  last = done.last() else return @open.loads.has(bill)
   not replaces(last, bill)
     and (gives_cargo_to(last, bill) or @is_open_after(done[..done.size - 1], bill))
 }
